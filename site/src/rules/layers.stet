@@ -1,0 +1,71 @@
+// What a pastry is made of, and how a stack of it looks once it's cut.
+
+pub table Layer | letter: Char | label: Str {
+  dough         | 'd'          | "dough"
+  butter        | 'b'          | "butter"
+  chocolate     | 'c'          | "chocolate"
+  almond        | 'a'          | "almond paste"
+}
+
+// The layers on one square, from the bottom up.
+pub type Stack = List<Layer>
+
+// A line of stacks, from left to right. A slice shows one of these.
+pub type Row = List<Stack>
+
+pub fn Layer.is_filling(self) -> Bool { self != :dough }
+
+pub fn has_filling_on_top(stack: [Layer]) -> Bool {
+  claim result == (stack.size > 0 and stack[stack.size - 1] is :butter | :chocolate | :almond)
+
+  stack.last() is some(top) and top.is_filling()
+}
+
+// The stack as a customer sees it, where touching layers of one kind count as one.
+pub fn merged(stack: [Layer]) -> Stack {
+  claim result == without_repeats(stack)
+
+  var seen = List<Layer>()
+  for layer in stack {
+    if seen.last() != layer { seen.push(layer) }
+  }
+
+  seen
+}
+
+pub spec fn without_repeats(stack: [Layer]) -> [Layer] {
+  claim result.last() == stack.last()
+
+  top = stack.last() else return []
+  below = stack[..stack.size - 1]
+  if below.last() == top { without_repeats(below) } else { without_repeats(below) + [top] }
+}
+
+// Doubling a layer, anywhere in a stack, never changes what the customer sees.
+pub proof fn touching_layers_count_as_one(below: [Layer], layer: Layer, above: [Layer]) {
+  claim without_repeats(below + [layer, layer] + above) == without_repeats(below + [layer] + above)
+
+  if above.size > 0 {
+    touching_layers_count_as_one(below, layer, above[..above.size - 1])
+  }
+}
+
+// Nothing else is ever hidden from the customer.
+pub proof fn different_layers_all_count(stack: [Layer]) {
+  require every i in 1..stack.size { stack[i - 1] != stack[i] }
+  claim without_repeats(stack) == stack
+
+  if stack.size > 0 { different_layers_all_count(stack[..stack.size - 1]) }
+}
+
+// Reads a row that's written in the source. In "d dbd", the second stack has butter inside.
+pub fn row_of(letters: Str) -> Row { letters.trim().split(' ').list().map(word => stack_of(word)) }
+
+pub fn stack_of(letters: Str) -> Stack {
+  var stack = List<Layer>()
+  for letter in letters.chars {
+    stack.push(Layer.all.first_where(it => it.letter == letter) else panic("no such layer"))
+  }
+
+  stack
+}
