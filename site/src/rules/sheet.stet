@@ -1,0 +1,129 @@
+// The sheet of pastry on the bench, and what a baker can do to it.
+import ./layers { Layer, Row, Stack }
+import ./stacking { amount_in_row, amount_in_rows, lay_row, lay_rows, row_at, stack_at }
+
+pub table Side | is_lengthwise: Bool {
+  left         | true
+  right        | true
+  back         | false
+  front        | false
+}
+
+// Everything on one side of a grid line. Lines are counted from the left edge or the back edge,
+// which is line 0.
+pub data Part { side: Side, line: Int }
+
+pub type Refusal = no_such_line
+
+// The rows run from the back of the bench to the front.
+pub type Sheet { pub readonly rows: List<Row> }
+  // A sheet is always a rectangle, and never empty.
+  claim @rows.size > 0 and @rows[0].size > 0
+  claim every row in @rows { row.size == @rows[0].size }
+
+// Returns none unless the rows make a rectangle.
+pub fn Sheet.of(take rows: List<Row>) -> Sheet? {
+  length = (try rows.first()).size
+  if length == 0 or rows.any(row => row.size != length) { return none }
+  Sheet { rows }
+}
+
+// Reads a sheet that's written in the source, with "/" between its rows.
+pub fn sheet_of(letters: Str) -> Sheet {
+  Sheet.of(letters.split('/').list().map(row => layers.row_of(row))) else panic("not a rectangle")
+}
+
+pub fn Sheet.length(self) -> Int { @rows[0].size }
+pub fn Sheet.depth(self) -> Int { @rows.size }
+
+// The stack is empty for a square that's off the sheet.
+pub fn Sheet.at(self, x: Int, y: Int) -> Stack {
+  row = @rows.get(y) else return []
+  stack_at(row, x)
+}
+
+// How many squares lie between this side and the opposite one.
+pub fn Sheet.span(self, side: Side) -> Int {
+  if side.is_lengthwise { @length() } else { @depth() }
+}
+
+pub fn Sheet.has(self, part: Part) -> Bool { 0 < part.line < @span(part.side) }
+
+// Flips a part over onto the rest. Whatever reaches past the far edge lands on the bench.
+pub fn Sheet.folded(self, flap: Part) -> Sheet {
+  claim succeeds == @has(flap)
+  claim if succeeds { is_fold(self, flap, result) }
+
+  // No layer is lost, and none is made.
+  claim if succeeds { has_same_layers(result.rows, @rows) }
+
+  if not @has(flap) { fail Refusal.no_such_line }
+  if flap.side.is_lengthwise { @folded_lengthwise(flap) } else { @folded_crosswise(flap) }
+}
+
+fn Sheet.folded_lengthwise(self, flap: Part) -> Sheet {
+  proved require @has(flap) and flap.side.is_lengthwise
+  claim is_fold(self, flap, result) and has_same_layers(result.rows, @rows)
+
+  rows = @rows.map(row => fold_row(row, flap))
+  proof same_layers_by_row(rows, @rows)
+  Sheet { rows }
+}
+
+fn fold_row(row: [Stack], flap: Part) -> Row {
+  proved require 0 < flap.line < row.size
+  claim every kind: Layer { amount_in_row(result, kind) == amount_in_row(row, kind) }
+
+  (left, right) = (row[..flap.line].reversed(), row[flap.line..])
+  if flap.side == :left { lay_row(right, left) } else { lay_row(left, right).reversed() }
+}
+
+fn Sheet.folded_crosswise(self, flap: Part) -> Sheet {
+  proved require @has(flap) and not flap.side.is_lengthwise
+  claim is_fold(self, flap, result) and has_same_layers(result.rows, @rows)
+
+  (back, front) = (@rows[..flap.line].reversed(), @rows[flap.line..])
+  rows = if flap.side == :back { lay_rows(front, back) } else { lay_rows(back, front).reversed() }
+  Sheet { rows }
+}
+
+spec fn has_same_layers(a: [Row], b: [Row]) -> Bool {
+  every kind: Layer { amount_in_rows(a, kind) == amount_in_rows(b, kind) }
+}
+
+proof fn same_layers_by_row(a: [Row], b: [Row]) {
+  require a.size == b.size
+  require every y in 0..a.size {
+    every kind: Layer { amount_in_row(a[y], kind) == amount_in_row(b[y], kind) }
+  }
+
+  claim has_same_layers(a, b)
+
+  if a.size > 0 { same_layers_by_row(a[..a.size - 1], b[..b.size - 1]) }
+}
+
+// After a fold, each square has the stack that stayed there, and on top of that, upside down, the
+// stack from its mirror image across the line.
+spec fn is_fold(before: Sheet, flap: Part, after: Sheet) -> Bool {
+  line = flap.line
+  span = max(line, before.span(flap.side) - line)
+  start = if flap.side is :left | :back { line } else { line - span }
+  mirror = 2 * line - 1 - start
+  if flap.side.is_lengthwise {
+    after.length() == span and after.depth() == before.depth() and every y, row in after.rows {
+      every x, stack in row {
+        stack == square(before, start + x, y) + square(before, mirror - x, y).reversed()
+      }
+    }
+  } else {
+    after.length() == before.length() and after.depth() == span and every y, row in after.rows {
+      every x, stack in row {
+        stack == square(before, x, start + y) + square(before, x, mirror - y).reversed()
+      }
+    }
+  }
+}
+
+spec fn square(sheet: Sheet, x: Int, y: Int) -> [Layer] {
+  if 0 <= y < sheet.rows.size and 0 <= x < sheet.rows[y].size { sheet.rows[y][x] } else { [] }
+}
