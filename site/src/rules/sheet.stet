@@ -2,6 +2,10 @@
 import ./layers { Layer, Row, Stack }
 import ./stacking { amount_in_row, amount_in_rows, lay_row, lay_rows, row_at, stack_at }
 
+// Without these limits, rolling and folding in turn would double the layers for ever.
+pub const bench_length = 12
+pub const max_rolls = 3
+
 pub table Side | is_lengthwise: Bool {
   left         | true
   right        | true
@@ -13,10 +17,12 @@ pub table Side | is_lengthwise: Bool {
 // which is line 0.
 pub data Part { side: Side, line: Int }
 
-pub type Refusal = no_such_line
+pub type Move = fold(Part) | trim(Part) | roll
+
+pub type Refusal = no_such_line | filling_exposed | too_long | too_thin
 
 // The rows run from the back of the bench to the front.
-pub type Sheet { pub readonly rows: List<Row> }
+pub type Sheet { pub readonly rows: List<Row>, pub readonly rolls: Int }
   // A sheet is always a rectangle, and never empty.
   claim @rows.size > 0 and @rows[0].size > 0
   claim every row in @rows { row.size == @rows[0].size }
@@ -25,7 +31,7 @@ pub type Sheet { pub readonly rows: List<Row> }
 pub fn Sheet.of(take rows: List<Row>) -> Sheet? {
   length = (try rows.first()).size
   if length == 0 or rows.any(row => row.size != length) { return none }
-  Sheet { rows }
+  Sheet { rows, rolls: 0 }
 }
 
 // Reads a sheet that's written in the source, with "/" between its rows.
@@ -49,6 +55,77 @@ pub fn Sheet.span(self, side: Side) -> Int {
 
 pub fn Sheet.has(self, part: Part) -> Bool { 0 < part.line < @span(part.side) }
 
+// Every part that could be folded over or trimmed off.
+pub fn Sheet.parts(self) -> List<Part> {
+  var parts = List<Part>()
+  for side in Side.all {
+    for line in 1..@span(side) { parts.push(Part { side, line }) }
+  }
+
+  parts
+}
+
+pub fn Sheet.after(self, move: Move) -> Sheet {
+  claim if succeeds and move is :fold(flap) { is_fold(self, flap, result) }
+  claim if succeeds and move is :roll { not @has_exposed_filling() }
+
+  match move {
+    :fold(flap) => @folded(flap)
+    :trim(offcut) => @trimmed(offcut)
+    :roll => @rolled()
+  }
+}
+
+pub fn Sheet.has_exposed_filling(self) -> Bool {
+  @rows.any(row => row.any(stack => layers.has_filling_on_top(stack)))
+}
+
+pub fn Sheet.roll_refusal(self) -> Refusal? {
+  if @has_exposed_filling() { return :filling_exposed }
+  if @length() * 2 > bench_length { return :too_long }
+  if @rolls >= max_rolls { return :too_thin }
+  none
+}
+
+// Stretches every stack across two squares.
+pub fn Sheet.rolled(self) -> Sheet {
+  claim fails == (@has_exposed_filling() or @length() > 6 or @rolls >= 3)
+
+  // The rolling pin never touches anything but dough.
+  claim if succeeds {
+    every row in @rows {
+      every stack in row { stack.is_empty() or stack.last() == Layer.dough }
+    }
+  }
+
+  claim if succeeds {
+    result.length() == 2 * @length()
+      and result.depth() == @depth()
+      and every y, row in result.rows {
+        every x, stack in row { stack == @rows[y][x / 2] }
+      }
+  }
+
+  if @roll_refusal() is some(reason) { fail reason }
+  rows = @rows.map(row => List.filled_by(row.size * 2, x => row[x / 2]))
+  Sheet { rows, rolls: @rolls + 1 }
+}
+
+// Cuts a part off, and throws it away.
+pub fn Sheet.trimmed(self, offcut: Part) -> Sheet {
+  claim succeeds == @has(offcut)
+
+  if not @has(offcut) { fail Refusal.no_such_line }
+  rows = match offcut.side {
+    :left => @rows.map(row => row[offcut.line..].list())
+    :right => @rows.map(row => row[..offcut.line].list())
+    :back => @rows[offcut.line..].list()
+    :front => @rows[..offcut.line].list()
+  }
+
+  Sheet { rows, rolls: @rolls }
+}
+
 // Flips a part over onto the rest. Whatever reaches past the far edge lands on the bench.
 pub fn Sheet.folded(self, flap: Part) -> Sheet {
   claim succeeds == @has(flap)
@@ -67,7 +144,7 @@ fn Sheet.folded_lengthwise(self, flap: Part) -> Sheet {
 
   rows = @rows.map(row => fold_row(row, flap))
   proof same_layers_by_row(rows, @rows)
-  Sheet { rows }
+  Sheet { rows, rolls: @rolls }
 }
 
 fn fold_row(row: [Stack], flap: Part) -> Row {
@@ -84,7 +161,7 @@ fn Sheet.folded_crosswise(self, flap: Part) -> Sheet {
 
   (back, front) = (@rows[..flap.line].reversed(), @rows[flap.line..])
   rows = if flap.side == :back { lay_rows(front, back) } else { lay_rows(back, front).reversed() }
-  Sheet { rows }
+  Sheet { rows, rolls: @rolls }
 }
 
 spec fn has_same_layers(a: [Row], b: [Row]) -> Bool {

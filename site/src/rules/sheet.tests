@@ -30,3 +30,37 @@ test "a long flap lands upside down on the bench" {
 test "an edge isn't a line to fold along" {
   expect folded("d d / d d", each(Side.all), each(-1, 0, 2, 3)) fails Refusal.no_such_line
 }
+
+test "rolling stretches every stack across twice the length" {
+  expect sheet_of("dbd d / cd dad").rolled().rows == sheet_of("dbd dbd d d / cd cd dad dad").rows
+}
+
+test "rolling is refused while any one filling is on top" {
+  expect sheet_of("d d / d d{each("b", "c", "a")}").rolled() fails Refusal.filling_exposed
+}
+
+test "rolling is refused when the sheet wouldn't fit on the bench" {
+  expect sheet_of("d d d d d d").rolled().length() == 12
+  expect sheet_of("d d d d d d d").rolled() fails Refusal.too_long
+}
+
+test "a fourth roll is refused, whatever came between" {
+  var sheet = sheet_of("d / d").rolled().folded(Part { side: :left, line: 1 })
+  sheet = sheet.rolled().trimmed(Part { side: :left, line: 1 })
+  sheet = sheet.rolled().folded(Part { side: :back, line: 1 })
+  expect sheet.rolled() fails Refusal.too_thin
+}
+
+test "trimming throws away one side, and leaves the other as it was" {
+  sheet = sheet_of("db dc d / da d dbd / d d dc")
+  expect sheet.trimmed(Part { side: :left, line: 1 }) == sheet_of("dc d / d dbd / d dc")
+  expect sheet.trimmed(Part { side: :right, line: 1 }) == sheet_of("db / da / d")
+  expect sheet.trimmed(Part { side: :back, line: 2 }) == sheet_of("d d dc")
+  expect sheet.trimmed(Part { side: :front, line: 2 }) == sheet_of("db dc d / da d dbd")
+}
+
+test "the parts are the two sides of each inner line" {
+  expect sheet_of("d").parts().is_empty()
+  expect sheet_of("d d d / d d d").parts().map(it => "{it.side.name} {it.line}")
+    == ["left 1", "left 2", "right 1", "right 2", "back 1", "front 1"]
+}
