@@ -55,6 +55,11 @@ pub fn Sheet.span(self, side: Side) -> Int {
 
 pub fn Sheet.has(self, part: Part) -> Bool { 0 < part.line < @span(part.side) }
 
+// The same sheet, with touching layers of one kind merged.
+pub fn Sheet.as_seen(self) -> Sheet {
+  Sheet { rows: @rows.map(row => row.map(stack => layers.merged(stack))), rolls: @rolls }
+}
+
 // Every part that could be folded over or trimmed off.
 pub fn Sheet.parts(self) -> List<Part> {
   var parts = List<Part>()
