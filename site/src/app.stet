@@ -1,5 +1,6 @@
 // Fold the Perfect Pastry: a puzzle of folding, rolling and trimming.
 import ./state/game
+import ./views/bench { Bench }
 import ./views/inside { Inside }
 import ./views/order_card { OrderCard }
 
@@ -10,6 +11,7 @@ view Page() {
     </header>
     <main>
       <OrderCard order={game.order}/>
+      <Bench/>
       <Inside sheet={game.sheet} order={game.order.slice}/>
     </main>
   </div>

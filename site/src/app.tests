@@ -1,5 +1,5 @@
 import test_tabs { css, open_tab }
-import ./helpers { diagram, inside }
+import ./helpers { diagram, inside, on_bench }
 
 with test_tabs
 
@@ -9,5 +9,6 @@ test "the first screen shows the first order, and what's inside its sheet" {
   expect tab.texts(css(".order-card .par")) == ["Par 1"]
   expect diagram(tab, ".order-card") == "dbd dcd dad"
   expect inside(tab) == "db dc da d d d / db dc da d d d / db dc da d d d"
+  expect on_bench(tab) == "db dc da d d d db dc da d d d db dc da d d d"
   expect tab.texts(css(".summary")) == ["3 too long", "3 too long", "3 too long"]
 }

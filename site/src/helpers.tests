@@ -1,26 +1,37 @@
 // Steps and questions that the page tests share.
 import test_tabs { BrowserTab, css }
 
-// Reads a slice diagram back from what's drawn, in the form "dbd dcd".
-pub fn diagram(tab: BrowserTab, within: Str) -> Text {
-  var stacks = List<Text>()
-  for x in 1..=tab.count(css("{within} .column")) {
-    layers = "{within} .column:nth-child({x}) .layer"
-    var letters = ""
-    for z in 1..=tab.count(css(layers)) {
-      classes = tab.attribute(css("{layers}:nth-child({z})"), "class") else ""
+// The first letter of the kind of each of these layers, which have to be siblings.
+fn letters(tab: BrowserTab, layers: Str) -> Text {
+  List
+    .filled_by(tab.count(css(layers)), z => {
+      classes = tab.attribute(css("{layers}:nth-child({z + 1})"), "class") else ""
       kind = ["dough", "butter", "chocolate", "almond"].first_where(it => classes.contains(it))
-      letters.add((kind else "?").first_bytes(1))
-    }
+      "{(kind else "?").first_bytes(1)}"
+    })
+    .join("")
+}
 
-    stacks.push(letters)
-  }
-
-  stacks.join(" ")
+// Reads a slice back from what's drawn, in the form "dbd dcd".
+pub fn diagram(tab: BrowserTab, within: Str) -> Text {
+  count = tab.count(css("{within} .column"))
+  List.filled_by(count, x => letters(tab, "{within} .column:nth-child({x + 1}) .layer")).join(" ")
 }
 
 // Reads back every slice of the pastry, with "/" between them.
 pub fn inside(tab: BrowserTab) -> Text {
   count = tab.count(css(".inside li"))
   List.filled_by(count, y => diagram(tab, ".inside li:nth-child({y + 1})")).join(" / ")
+}
+
+// Reads back the front edge of each stack on the bench, in the order that they're painted.
+pub fn on_bench(tab: BrowserTab) -> Text {
+  List
+    .filled_by(tab.count(css(".block")), i => {
+      block = ".block:nth-child({i + 1})"
+
+      // The second face is the front of the stack, and the fifth is the front of any pat on it.
+      letters(tab, "{block} > :nth-child(2) .band") + letters(tab, "{block} > :nth-child(5) .band")
+    })
+    .join(" ")
 }
