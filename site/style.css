@@ -57,6 +57,12 @@ main {
   gap: 0.8rem 1.25rem;
 }
 
+@keyframes appear { from { opacity: 0 } }
+
+@media (prefers-reduced-motion: reduce) {
+  * { animation: none !important; transition: none !important }
+}
+
 @media (max-width: 52rem) {
   .bakery { height: auto; gap: 0.4rem; padding: 1.6rem 0.6rem 1rem }
   main { grid-template: "order" "bench" "inside" / minmax(0, 1fr); gap: 0.6rem }

@@ -1,4 +1,5 @@
 // Fold the Perfect Pastry: a puzzle of folding, rolling and trimming.
+import widgets/tooltips
 import ./state/game
 import ./views/bench { Bench }
 import ./views/inside { Inside }
@@ -14,5 +15,6 @@ view Page() {
       <Bench/>
       <Inside sheet={game.sheet} order={game.order.slice}/>
     </main>
+    <tooltips.Tooltips/>
   </div>
 }

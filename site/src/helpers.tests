@@ -1,5 +1,17 @@
 // Steps and questions that the page tests share.
-import test_tabs { BrowserTab, css }
+import test_tabs { BrowserTab, css, wait }
+
+pub const first_sheet = "db dc da d d d / db dc da d d d / db dc da d d d"
+
+// Presses each button in turn, and lets each move play out.
+pub fn play(tab: BrowserTab, buttons: [Str]) {
+  for button in buttons {
+    tab.click(button)
+    wait(1200ms)
+  }
+}
+
+pub fn moves(tab: BrowserTab) -> Text { tab.texts(css(".moves")).join("") }
 
 // The first letter of the kind of each of these layers, which have to be siblings.
 fn letters(tab: BrowserTab, layers: Str) -> Text {

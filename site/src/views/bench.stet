@@ -3,16 +3,34 @@ import ../rules/sheet { Sheet }
 import ../scene/camera { picture_height, picture_width }
 import ../scene/scene
 import ../scene/space { Vector }
+import ../state/baker
 import ../state/game
-import ./inside { row_name }
+import ./handles { Handles, Leaders }
 import ./pastry { Pastry }
+import ./toolbar { Tally, Toolbar }
+import ./words { row_name }
 
 pub view Bench() {
   <section class="bench" aria-label="Workbench">
+    <Tally/>
     <div class="worktop">
-      <div class="stage"><Picture/></div>
+      <div class="stage" class.sticky={baker.refusal == :filling_exposed} tabindex="-1">
+        <Picture/>
+        <Handles sheet={game.sheet}/>
+      </div>
     </div>
+    <p class="advice" class.refused={baker.refusal is not none} role="status">{advice()}</p>
+    <Toolbar/>
   </section>
+}
+
+fn advice() -> Text {
+  if baker.refusal is some(reason) { return words.explain(reason) }
+  if baker.tool == :trim {
+    return "Pull the spare part away, or press the arrow that points to it."
+  }
+
+  game.order.tip
 }
 
 view Picture() {
@@ -22,6 +40,7 @@ view Picture() {
     role="img"
     aria-label="The sheet, {game.sheet.length()} long and {game.sheet.depth()} deep"
   >
+    <Leaders sheet={game.sheet}/>
     <Pastry scene={scene.at_rest(game.sheet)}/>
     <RowNames sheet={game.sheet}/>
   </svg>

@@ -3,8 +3,7 @@ import ../rules/judging { Verdict }
 import ../rules/layers { Stack }
 import ../rules/sheet { Sheet }
 import ./slice { SliceDiagram }
-
-pub fn row_name(y: Int) -> Char { Char(u8(y) + 'A') }
+import ./words { row_name }
 
 fn summary(verdict: Verdict) -> Text {
   match verdict {

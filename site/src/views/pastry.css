@@ -14,3 +14,8 @@ rect { stroke-linejoin: round; vector-effect: non-scaling-stroke }
 .gloss { fill: none; stroke: #ffe98f; stroke-width: 0.07; stroke-linecap: round }
 .squares { fill: #73402a }
 .flakes { fill: #ffe9d6; stroke: #b55f3d; stroke-width: 0.025 }
+
+/* When a roll is refused, the fillings that are in the way are picked out. */
+:global(.sticky) .flat:not(.dough) { stroke: #e3203c; stroke-width: 6; animation: throb 0.35s 4 alternate }
+
+@keyframes throb { to { stroke-width: 13 } }

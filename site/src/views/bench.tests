@@ -1,0 +1,54 @@
+import test_tabs { css, open_tab, role }
+import ../helpers { first_sheet, inside, moves, on_bench, play }
+
+with test_tabs
+
+test "a fold is drawn layer by layer, and its slices are shown merged" {
+  tab = open_tab("/")
+  play(tab, ["Fold over the back row"])
+  expect on_bench(tab) == "dbbd dccd daad dd dd dd db dc da d d d"
+  expect inside(tab) == "dbd dcd dad d d d / db dc da d d d"
+  expect moves(tab) == "1 move"
+}
+
+test "each slice says how it compares with the order" {
+  tab = open_tab("/")
+  play(tab, ["Fold over the front row", "Trim", "Trim off the right 3 columns"])
+  expect inside(tab) == "db dc da / dbd dcd dad"
+  expect tab.texts(css(".summary")) == ["3 wrong", "Just right"]
+  expect tab.count(css(".mark")) == 6 and tab.count(css(".perfect .mark.right")) == 3
+  expect tab.count(css(".mark.right")) == 3
+
+  play(tab, ["Trim off the left column"])
+  expect tab.texts(css(".summary")) == ["1 too short", "1 too short"]
+  expect moves(tab) == "3 moves"
+}
+
+test "a roll over exposed filling is refused, with a reason, and costs no move" {
+  tab = open_tab("/")
+  play(tab, ["Roll"])
+  expect tab.has_text(css(".advice"), "would stick to the pin")
+  expect inside(tab) == first_sheet and moves(tab) == "0 moves" and tab.is_disabled("Undo")
+
+  play(tab, ["Fold over the right 3 columns", "Roll"])
+  expect not tab.has_text(css(".advice"), "would stick to the pin")
+  expect inside(tab).starts_with("dbd dbd dcd dcd dad dad /")
+}
+
+test "a roll that wouldn't fit on the bench says so" {
+  tab = open_tab("/")
+  play(tab, ["Fold over the right 3 columns", "Roll", "Roll", "Roll"])
+  expect tab.has_text(css(".advice"), "only 12 squares long") and moves(tab) == "3 moves"
+}
+
+test "moves can be undone and redone, and so can starting over" {
+  tab = open_tab("/")
+  play(tab, ["Fold over the back row", "Fold over the front row", "Undo"])
+  expect inside(tab) == "dbd dcd dad d d d / db dc da d d d" and moves(tab) == "1 move"
+  play(tab, ["Redo"])
+  expect inside(tab) == "dbdbd dcdcd dadad d d d" and tab.is_disabled("Redo")
+  play(tab, ["Start over"])
+  expect inside(tab) == first_sheet and moves(tab) == "0 moves"
+  play(tab, ["Undo"])
+  expect inside(tab) == "dbdbd dcdcd dadad d d d" and moves(tab) == "2 moves"
+}

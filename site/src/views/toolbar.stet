@@ -1,0 +1,40 @@
+import icons { Icon }
+import ../state/baker
+import ../state/game
+
+pub view Toolbar() {
+  <div class="toolbar">
+    <div class="pair" role="group" aria-label="Tool">
+      <button aria-pressed={baker.tool == :fold} on.click={baker.choose(:fold)}>
+        <Icon name={icons.redo}/>"Fold"
+      </button>
+      <button aria-pressed={baker.tool == :trim} on.click={baker.choose(:trim)}>
+        <Icon name={icons.slice}/>"Trim"
+      </button>
+    </div>
+    // This stays enabled, so that a press can be told why it's refused.
+    <button class.blocked={game.sheet.roll_refusal() is not none} on.click={baker.play(:roll)}>
+      <Icon name={icons.move_horizontal}/>"Roll"
+    </button>
+  </div>
+}
+
+pub view Tally() {
+  <div class="tally">
+    <p><b class="moves">{game.moves.with_noun("move", "moves")}</b>" · par {game.order.par}"</p>
+    <button aria-label="Undo" data-tip="Undo" disabled={not game.can_undo} on.click={baker.undo()}>
+      <Icon name={icons.undo_2}/>
+    </button>
+    <button aria-label="Redo" data-tip="Redo" disabled={not game.can_redo} on.click={baker.redo()}>
+      <Icon name={icons.redo_2}/>
+    </button>
+    <button
+      aria-label="Start over"
+      data-tip="Start over"
+      disabled={game.moves == 0}
+      on.click={baker.start_over()}
+    >
+      <Icon name={icons.rotate_ccw}/>
+    </button>
+  </div>
+}

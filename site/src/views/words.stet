@@ -1,0 +1,28 @@
+// How the page speaks of moves and rows.
+import ../rules/sheet { Move, Part, Refusal, Sheet, bench_length, max_rolls }
+
+pub fn row_name(y: Int) -> Char { Char(u8(y) + 'A') }
+
+pub fn move_name(sheet: Sheet, move: Move) -> Text {
+  match move {
+    :fold(flap) => "Fold over the {part_name(sheet, flap)}"
+    :trim(offcut) => "Trim off the {part_name(sheet, offcut)}"
+    :roll => "Roll it out"
+  }
+}
+
+fn part_name(sheet: Sheet, part: Part) -> Text {
+  count = if part.side is :left | :back { part.line } else { sheet.span(part.side) - part.line }
+  noun = if part.side.is_lengthwise { "column" } else { "row" }
+  if count == 1 { "{part.side.name} {noun}" } else { "{part.side.name} {count} {noun}s" }
+}
+
+pub fn explain(refusal: Refusal) -> Text {
+  match refusal {
+    :no_such_line => "There's no line there."
+    :filling_exposed =>
+      "That filling would stick to the pin. Cover it or trim it off before you roll."
+    :too_long => "There's no room to roll. The bench is only {bench_length} squares long."
+    :too_thin => "The dough would tear. It can only be rolled {max_rolls} times."
+  }
+}
