@@ -4,7 +4,7 @@ import ./camera { Camera, toward_eye }
 import ./space { Frame, Vector }
 
 // The frame is that of the bottom layer.
-pub data Block { stack: Stack, frame: Frame }
+pub data Block { stack: Stack, frame: Frame, opacity: F64 = 1.0 }
 
 // A flat face fills the unit square. An edge is one unit wide, and one unit high for each layer.
 pub type Surface = flat(Layer) | edge(Stack)

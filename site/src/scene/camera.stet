@@ -1,5 +1,6 @@
 // An oblique view of the bench, from in front, above and a little to the right. Front faces keep
 // their true shape, so the edge of the sheet looks like the diagram on the order card.
+import ./easing { mix }
 import ./space { Vector }
 
 pub const picture_width = 800.0
@@ -20,6 +21,13 @@ pub fn fitting(size: Vector) -> Camera {
   width = size.x + size.y * toward_eye.x
   height = size.z + size.y * toward_eye.z
   Camera { focus: size / 2.0, scale: min(140.0, min(640.0 / width, 320.0 / height)) }
+}
+
+pub fn Camera.toward(self, other: Camera, amount: F64) -> Camera {
+  Camera {
+    focus: @focus + (other.focus - @focus) * amount,
+    scale: mix(@scale, other.scale, amount),
+  }
 }
 
 fn Camera.offset(self, step: Vector) -> Point {

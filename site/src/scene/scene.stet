@@ -23,7 +23,7 @@ pub fn layer_height(sheet: Sheet) -> F64 {
   min(0.19 * (0.68).powi(sheet.rolls), 2.0 / most_layers(sheet))
 }
 
-fn most_layers(sheet: Sheet) -> F64 {
+pub fn most_layers(sheet: Sheet) -> F64 {
   F64(sheet.rows.flat_map(row => row.map(stack => stack.size)).max() else 0)
 }
 

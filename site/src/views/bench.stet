@@ -7,6 +7,7 @@ import ../state/baker
 import ../state/game
 import ./handles { Handles, Leaders }
 import ./pastry { Pastry }
+import ./rolling_pin { RollingPin }
 import ./toolbar { Tally, Toolbar }
 import ./words { row_name }
 
@@ -16,7 +17,7 @@ pub view Bench() {
     <div class="worktop">
       <div class="stage" class.sticky={baker.refusal == :filling_exposed} tabindex="-1">
         <Picture/>
-        <Handles sheet={game.sheet}/>
+        if not baker.is_busy { <Handles sheet={game.sheet}/> }
       </div>
     </div>
     <p class="advice" class.refused={baker.refusal is not none} role="status">{advice()}</p>
@@ -26,6 +27,7 @@ pub view Bench() {
 
 fn advice() -> Text {
   if baker.refusal is some(reason) { return words.explain(reason) }
+  if baker.motion is some(motion) { return words.move_name(motion.before, motion.move) }
   if baker.tool == :trim {
     return "Pull the spare part away, or press the arrow that points to it."
   }
@@ -34,15 +36,22 @@ fn advice() -> Text {
 }
 
 view Picture() {
+  live shown = baker.motion?.scene() else scene.at_rest(game.sheet)
+
   <svg
     class="picture"
     viewBox="0 0 {picture_width} {picture_height}"
     role="img"
     aria-label="The sheet, {game.sheet.length()} long and {game.sheet.depth()} deep"
   >
-    <Leaders sheet={game.sheet}/>
-    <Pastry scene={scene.at_rest(game.sheet)}/>
-    <RowNames sheet={game.sheet}/>
+    if not baker.is_busy {
+      <Leaders sheet={game.sheet}/>
+      <RowNames sheet={game.sheet}/>
+    }
+    <Pastry scene={@shown}/>
+    if baker.motion is some(motion) and motion.move == :roll {
+      <RollingPin motion={motion} camera={@shown.camera}/>
+    }
   </svg>
 }
 

@@ -1,4 +1,4 @@
-import test_tabs { css, open_tab, role }
+import test_tabs { css, open_tab, wait, role }
 import ../helpers { first_sheet, inside, moves, on_bench, play }
 
 with test_tabs
@@ -51,4 +51,40 @@ test "moves can be undone and redone, and so can starting over" {
   expect inside(tab) == first_sheet and moves(tab) == "0 moves"
   play(tab, ["Undo"])
   expect inside(tab) == "dbdbd dcdcd dadad d d d" and moves(tab) == "2 moves"
+}
+
+test "resting on a handle names its move, and doesn't make it" {
+  tab = open_tab("/")
+  tab.hover("Fold over the left 2 columns")
+  wait(1s)
+  expect tab.texts(css(".advice")) == ["Fold over the left 2 columns"]
+  expect inside(tab) == first_sheet and moves(tab) == "0 moves"
+  tab.hover("Roll")
+  expect on_bench(tab) == first_sheet.replace("/ ", "")
+}
+
+test "a double click rolls only once" {
+  tab = open_tab("/")
+  play(tab, ["Fold over the right 3 columns"])
+  tab.double_click("Roll")
+  expect tab.count(css(".rolling-pin")) == 1
+  wait(2s)
+  expect moves(tab) == "2 moves" and tab.count(css(".rolling-pin")) == 0
+}
+
+test "Undo in the middle of a fold puts the sheet straight back" {
+  tab = open_tab("/")
+  tab.click("Fold over the back row")
+  wait(300ms)
+  tab.click("Undo")
+  wait(100ms)
+  expect on_bench(tab) == first_sheet.replace("/ ", "") and moves(tab) == "0 moves"
+}
+
+test "with reduced motion, a move is over at once" {
+  tab = open_tab("/")
+  tab.set_reduced_motion(true)
+  tab.click("Fold over the right 3 columns")
+  wait(50ms)
+  expect on_bench(tab) == "dbd dcd dad dbd dcd dad dbd dcd dad"
 }

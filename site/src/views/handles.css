@@ -33,4 +33,4 @@
 .back .knob { transform: rotate(90deg) }
 .front .knob { transform: rotate(90deg) scaleX(-1) }
 
-.leader { stroke: #a5c6c9; stroke-width: 1.5; stroke-dasharray: 3 3 }
+.leader { stroke: #a5c6c9; stroke-width: 2 }

@@ -22,6 +22,10 @@ view Handle(sheet: Sheet, part: Part) {
     style.left="{@place.x * 100.0 / picture_width}%"
     style.top="{@place.y * 100.0 / picture_height}%"
     style.width="{handle_size(sheet, part) * 100.0 / picture_width}%"
+    on.pointermove={if not event.touch { baker.consider(@move) }}
+    on.pointerleave={baker.look_away()}
+    on.focus={baker.consider(@move)}
+    on.blur={baker.look_away()}
     on.click={baker.play(@move)}
   >
     <span class="knob">

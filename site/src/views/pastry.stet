@@ -6,12 +6,12 @@ import ../scene/scene { Scene }
 pub view Pastry(scene: Scene) {
   <g class="shadow" transform="translate(5 8)">
     for i, block in scene.blocks key i {
-      <rect width="1" height="1" transform={block.shadow(scene.camera)}/>
+      <rect width="1" height="1" opacity={block.opacity} transform={block.shadow(scene.camera)}/>
     }
   </g>
   <g class="blocks">
     for i, block in scene.blocks key i {
-      <g class="block">
+      <g class="block" opacity={block.opacity}>
         for j, face in block.faces(scene.camera) key j { <BlockFace face={face}/> }
       </g>
     }
