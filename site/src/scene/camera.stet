@@ -42,6 +42,13 @@ pub fn Camera.project(self, place: Vector) -> Point {
   Point { x: middle.x + offset.x, y: middle.y + offset.y }
 }
 
+// The place at this height that's drawn at a point.
+pub fn Camera.unproject(self, point: Point, z: F64) -> Vector {
+  y = ((point.y - middle.y) / @scale + z - @focus.z) / toward_eye.z
+  x = (point.x - middle.x) / @scale + y * toward_eye.x
+  Vector { x: @focus.x + x, y: @focus.y + y, z }
+}
+
 // The SVG transform that lays the unit square on the parallelogram with these edges.
 pub fn Camera.plane(self, corner: Vector, first: Vector, second: Vector) -> Text {
   points = [@offset(first), @offset(second), @project(corner)]

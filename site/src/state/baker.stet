@@ -1,5 +1,8 @@
 // What the player is doing at the bench. The controls all act through here.
 import ../rules/sheet { Move, Refusal }
+import ../scene/camera { Point, picture_width }
+import ../scene/drag { Drag, Intent, can_grab, place_under }
+import ../scene/space { Vector }
 import ../scene/easing { ease }
 import ../scene/motion { Motion }
 import ../scene/tool { Tool }
@@ -15,16 +18,26 @@ pub var refusal: Refusal? = none
 var playing: Motion? = none
 
 // The move whose handle is under the pointer or has the focus, and how far it has begun.
-pub var considered: Move? = none
+var considered: Move? = none
 var lift = 0.0
+
+data Grip { pointer: Int, drag: Drag }
+
+var grip: Grip? = none
+
+live intent = if @grip is some(held) {
+  held.drag.intent(@tool, game.sheet)
+} else {
+  @considered.map(move => Intent { move, reach: @lift })
+}
 
 pub live is_busy = @playing is not none
 pub live motion = if @is_busy { @playing } else { preview() }
 
 fn preview() -> Motion? {
-  move = try @considered
+  Intent { move, reach } = try @intent
   after = game.sheet.after(move) catch _ { return none }
-  Motion { before: game.sheet, move, after, reach: @lift }
+  Motion { before: game.sheet, move, after, reach }
 }
 
 pub fn consider(move: Move) {
@@ -44,6 +57,32 @@ action raise() {
 }
 
 pub fn look_away() { @considered = none }
+
+fn place_of(event: PointerEvent) -> Vector {
+  scale = picture_width / event.width
+  place_under(game.sheet, Point { x: event.x * scale, y: event.y * scale })
+}
+
+pub fn grab(event: PointerEvent) {
+  place = place_of(event)
+  is_second_finger = @grip is some(held) and held.pointer != event.id
+  if event.button != 0 or is_second_finger or not can_grab(game.sheet, place) { return }
+  tidy()
+  @grip = Grip { pointer: event.id, drag: Drag { from: place, to: place } }
+}
+
+pub fn pull(event: PointerEvent) {
+  place = place_of(event)
+  if edit @grip is some(held) and held.pointer == event.id { held.drag.to = place }
+}
+
+pub fn release(event: PointerEvent) {
+  if @grip?.pointer != event.id { return }
+  if @intent is some(asked) { play(asked.move) }
+  let_go()
+}
+
+pub fn let_go() { @grip = none }
 
 pub fn choose(chosen: Tool) {
   tidy()
@@ -98,5 +137,6 @@ fn tidy() {
   animate.stop()
   @playing = none
   @considered = none
+  @grip = none
   @refusal = none
 }

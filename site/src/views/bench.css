@@ -13,7 +13,8 @@
 
 /* The stage has the picture's proportions, so that a place on one is the same place on the other. */
 .stage { position: relative; width: min(100cqw, 100cqh * 800 / 540); container-type: inline-size; outline: none }
-.picture { display: block; width: 100%; overflow: visible; user-select: none }
+.picture { display: block; width: 100%; overflow: visible; user-select: none; touch-action: none; cursor: grab }
+.picture:active { cursor: grabbing }
 .row-name { fill: #d5e6e6; font: italic 22px var(--font-heading); text-anchor: middle }
 
 .advice {

@@ -43,6 +43,10 @@ view Picture() {
     viewBox="0 0 {picture_width} {picture_height}"
     role="img"
     aria-label="The sheet, {game.sheet.length()} long and {game.sheet.depth()} deep"
+    on.pointerdown={baker.grab(event)}
+    on.pointermove={baker.pull(event)}
+    on.pointerup={baker.release(event)}
+    on.pointercancel={baker.let_go()}
   >
     if not baker.is_busy {
       <Leaders sheet={game.sheet}/>
