@@ -5,10 +5,16 @@ pub const first_sheet = "db dc da d d d / db dc da d d d / db dc da d d d"
 
 // Presses each button in turn, and lets each move play out.
 pub fn play(tab: BrowserTab, buttons: [Str]) {
+  tab.set_frame_rate(10)
   for button in buttons {
     tab.click(button)
-    wait(1200ms)
+    wait(1300ms)
   }
+}
+
+pub fn bake(tab: BrowserTab) {
+  tab.click("Bake")
+  tab.click("Skip")
 }
 
 pub fn moves(tab: BrowserTab) -> Text { tab.texts(css(".moves")).join("") }

@@ -133,7 +133,7 @@ pub fn start_over() {
 }
 
 // Forgets whatever was about the sheet as it stood.
-fn tidy() {
+pub fn tidy() {
   animate.stop()
   @playing = none
   @considered = none

@@ -8,26 +8,35 @@ import ../state/game
 import ./handles { Handles, Leaders }
 import ./pastry { Pastry }
 import ./rolling_pin { RollingPin }
+import ../state/oven
+import ./serving { Counter }
+import ./worktop { Worktop }
 import ./toolbar { Tally, Toolbar }
 import ./words { row_name }
 
 pub view Bench() {
-  <section class="bench" aria-label="Workbench">
-    <Tally/>
-    <div class="worktop">
-      <div class="stage" class.sticky={baker.refusal == :filling_exposed} tabindex="-1">
+  <section class="bench" aria-label="Workbench" tabindex="-1">
+    if oven.serving is some(served) {
+      <Counter serving={served}/>
+    } else {
+      <Tally/>
+      <Worktop>
         <Picture/>
         if not baker.is_busy { <Handles sheet={game.sheet}/> }
-      </div>
-    </div>
-    <p class="advice" class.refused={baker.refusal is not none} role="status">{advice()}</p>
-    <Toolbar/>
+      </Worktop>
+      <p class="advice" class.refused={baker.refusal is not none} role="status">{advice()}</p>
+      <Toolbar/>
+    }
   </section>
 }
 
 fn advice() -> Text {
   if baker.refusal is some(reason) { return words.explain(reason) }
   if baker.motion is some(motion) { return words.move_name(motion.before, motion.move) }
+  if oven.is_ready {
+    return "That's just what was ordered. Into the oven with it!"
+  }
+
   if baker.tool == :trim {
     return "Pull the spare part away, or press the arrow that points to it."
   }
@@ -40,6 +49,7 @@ view Picture() {
 
   <svg
     class="picture"
+    class.sticky={baker.refusal == :filling_exposed}
     viewBox="0 0 {picture_width} {picture_height}"
     role="img"
     aria-label="The sheet, {game.sheet.length()} long and {game.sheet.depth()} deep"

@@ -2,7 +2,7 @@
 import icons { Icon }
 import ../rules/layers { Layer, Stack, merged }
 
-fn describe(stacks: [Stack]) -> Text {
+pub fn describe(stacks: [Stack]) -> Text {
   stacks.map(stack => merged(stack).map(layer => "{layer.label}").join(", ")).join("; ")
 }
 

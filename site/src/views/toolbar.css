@@ -23,6 +23,7 @@
 .toolbar button:hover { filter: brightness(1.06); translate: 0 -1px }
 .toolbar button[aria-pressed="true"] { background: #1e434b; color: var(--paper) }
 .toolbar button.blocked { background: #e3c9a3; color: var(--faded-ink) }
+.toolbar button.ready { background: var(--berry); color: var(--paper); animation: beckon 1.4s infinite }
 .toolbar button:focus-visible { outline: 3px solid var(--ink); outline-offset: 2px }
 
 .pair { display: flex }
@@ -37,6 +38,11 @@
 .tally button:hover { background: #16343a }
 .tally button:disabled { opacity: 0.4 }
 .tally button:focus-visible { outline-color: var(--paper) }
+
+@keyframes beckon {
+  from { box-shadow: 0 3px 0 #7d5028, 0 0 0 0 #fffdf7 }
+  to { box-shadow: 0 3px 0 #7d5028, 0 0 0 12px #fffdf700 }
+}
 
 @media (max-width: 52rem) {
   .toolbar { gap: 0.4rem; padding: 0.5rem 0.3rem 0.6rem }

@@ -1,6 +1,7 @@
 import icons { Icon }
 import ../state/baker
 import ../state/game
+import ../state/oven
 
 pub view Toolbar() {
   <div class="toolbar">
@@ -15,6 +16,9 @@ pub view Toolbar() {
     // This stays enabled, so that a press can be told why it's refused.
     <button class.blocked={game.sheet.roll_refusal() is not none} on.click={baker.play(:roll)}>
       <Icon name={icons.move_horizontal}/>"Roll"
+    </button>
+    <button class.ready={oven.is_ready} on.click={oven.bake()}>
+      <Icon name={icons.flame}/>"Bake"
     </button>
   </div>
 }

@@ -1,0 +1,51 @@
+import test_tabs { css, open_tab, wait }
+import ../helpers { bake, inside, play }
+
+with test_tabs
+
+test "a pastry rises, and only then opens to be judged" {
+  tab = open_tab("/")
+  play(tab, ["Fold over the right 3 columns"])
+  expect tab.texts(css(".advice")) == ["That's just what was ordered. Into the oven with it!"]
+  play(tab, ["Bake"])
+  expect tab.is_visible("Rising…")
+    and tab.count(css(".seam")) == 0
+    and tab.count(css(".outcome")) == 0
+  wait(4s)
+  expect tab.is_visible("The perfect pastry!") and tab.is_visible("Served in 1 move. Par is 1.")
+  expect tab.count(css(".receipt .earned")) == 3 and tab.count(css(".seam")) == 6
+}
+
+test "the knife finds the right slice, and extra moves cost a star" {
+  tab = open_tab("/")
+  play(tab, ["Fold over the front row", "Trim", "Trim off the right 3 columns"])
+  bake(tab)
+  expect tab.is_visible("Cut through slice B") and tab.is_visible("Served in 2 moves. Par is 1.")
+  expect tab.count(css(".receipt .earned")) == 2
+}
+
+test "a wrong pastry is sent back, and the sheet is as it was left" {
+  tab = open_tab("/")
+  play(tab, ["Fold over the back row"])
+  bake(tab)
+  expect tab.is_visible("The slice is 3 squares too long.")
+    and tab.count(css(".receipt .stars")) == 0
+  tab.click("Back to the bench")
+  expect inside(tab) == "dbd dcd dad d d d / db dc da d d d"
+}
+
+test "the cut faces show what was baked, the right way up and mirrored" {
+  tab = open_tab("/")
+  tab.set_reduced_motion(true)
+  play(tab, ["Fold over the left column"])
+  expect inside(tab).starts_with("dcbd da d d d /")
+  play(tab, ["Bake"])
+  [butter, chocolate, almond] = ["butter", "chocolate", "almond"].map(
+    it => tab.bounding_box(css(".half.back .{it}"))
+  ) else panic("three fillings")
+  expect butter.y < chocolate.y
+    and butter.x.is_near(chocolate.x, 2.0)
+    and almond.x > butter.x + 30.0
+  expect tab.bounding_box(css(".half.front .almond")).x
+    < tab.bounding_box(css(".half.front .butter")).x
+}
