@@ -46,10 +46,7 @@ body::before {
   color: var(--ink);
 }
 
-.bakery > header { display: flex; justify-content: space-between; align-items: center; gap: 0.5rem }
 h1, h2, h3 { font-family: var(--font-heading) }
-h1 { margin: 0; font-size: clamp(1.1rem, 4.6vw, 1.9rem) }
-h1 em { color: var(--berry) }
 
 main {
   display: grid;

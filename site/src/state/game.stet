@@ -1,18 +1,25 @@
 // The order in hand, and what has been done to its sheet.
 import extra/undo
-import ../rules/menu
+import ./shop
+import ../rules/menu { Order }
 import ../rules/sheet { Move, Sheet }
 
 data Attempt { sheet: Sheet, moves: Size = 0 }
 
-pub var order = menu.orders[0]
-var attempt = Attempt { sheet: menu.orders[0].sheet }
+pub var order = shop.requested_order()
+var attempt = Attempt { sheet: @order.sheet }
 var history = undo.History<Attempt>.new()
 
 pub live sheet = @attempt.sheet
 pub live moves = @attempt.moves
 pub live can_undo = @history.can_undo()
 pub live can_redo = @history.can_redo()
+
+pub fn begin(next: Order) {
+  @order = next
+  @attempt = Attempt { sheet: next.sheet }
+  @history.clear()
+}
 
 // A move that's refused fails, and isn't counted.
 pub fn play(move: Move) {

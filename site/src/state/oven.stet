@@ -3,6 +3,7 @@ import ../rules/judging { Verdict }
 import ../rules/layers { Row }
 import ./baker
 import ./game
+import ./shop
 import ./timeline { Timeline }
 
 pub data Serving { row: Int, slice: Row, verdict: Verdict, moves: Size }
@@ -22,7 +23,9 @@ fn cut() -> Serving {
 pub fn bake() {
   if @serving is not none { return }
   baker.tidy()
-  @serving = cut()
+  served = cut()
+  if served.verdict == :perfect { shop.note_served(game.order.id, served.moves) }
+  @serving = served
   watch()
 }
 

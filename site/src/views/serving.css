@@ -26,6 +26,7 @@
 .receipt button { height: 2.75rem; padding: 0 1.1rem; font-size: 1rem }
 .outcome, .waiting { flex: 1 1 11rem; margin: 0; animation: appear 0.4s }
 .waiting { font: italic 1.2rem var(--font-heading); color: var(--faded-ink) }
+.finished { flex-basis: 100%; margin: 0; font-weight: 700; text-align: center; color: var(--berry) }
 .outcome h2 { margin: 0; font-size: 1.6rem }
 .outcome p { margin: 0; color: var(--faded-ink) }
 

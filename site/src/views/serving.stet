@@ -1,5 +1,8 @@
 // What takes the bench's place while a pastry bakes, and once it's cut.
+import router
 import ../rules/judging { Verdict }
+import ../state/baker
+import ../state/shop
 import ../state/game
 import ../state/oven { Serving }
 import ./baked_pastry { BakedPastry }
@@ -37,7 +40,21 @@ view Praise(moves: Size) {
     <h2>{compliment(@count)}</h2>
     <p>"Served in {moves.with_noun("move", "moves")}. Par is {game.order.par}."</p>
   </div>
-  <button autofocus on.click={oven.leave()}>"Back to the bench"</button>
+  <button
+    on.click={
+      oven.leave()
+      baker.start_over()
+    }
+  >
+    "Try again"
+  </button>
+  if shop.record.next_waiting(after: game.order.id) is some(next) {
+    <button class="primary" autofocus on.click={router.push(shop.link_to(next.id))}>
+      "Next order"
+    </button>
+  } else {
+    <p class="finished">"You've served every order in the book. Bravo, chef!"</p>
+  }
 }
 
 table compliment(count: Int) -> Str {

@@ -1,0 +1,30 @@
+// The fewest moves in which each order has been served.
+import json { Json }
+import ./judging
+import ./menu { Order }
+
+pub data Scores { best: Map<Text, Size> = Map() }
+pub Scores is Json
+
+pub fn Scores.record(edit self, id: Str, moves: Size) {
+  claim @best.get(id) == min(moves, (old @best).get(id) else moves)
+
+  // Playing again never costs anyone a score that they had.
+  claim every other, before in old @best { @best.get(other) is some(now) and now <= before }
+
+  @best[id] = min(moves, @best.get(id) else moves)
+}
+
+// This is 0 for an order that hasn't been served.
+pub fn Scores.stars(self, order: Order) -> Int {
+  moves = @best.get(order.id) else return 0
+  judging.stars(moves, order.par)
+}
+
+pub fn Scores.total_stars(self) -> Int { menu.orders.sum(order => @stars(order)) }
+
+// The next order in the book that's still waiting, going round to the start if need be.
+pub fn Scores.next_waiting(self, after: Str = "") -> Order? {
+  start = menu.orders.find_where(order => order.id == after).map(index => index + 1) else 0
+  (menu.orders[start..] + menu.orders[..start]).first_where(order => not @best.has(order.id))
+}

@@ -1,0 +1,21 @@
+// The saved scores, and which order the page's address asks for.
+import router
+import storage
+import ../rules/menu { Order }
+import ../rules/scores { Scores }
+
+live saved = storage.slot("scores", Scores {})
+pub live record = @saved.value
+
+pub fn note_served(id: Text, moves: Size) { @saved.change(it => it.record(id, moves)) }
+
+pub fn link_to(id: Str) -> Href { "?order={id}" }
+
+pub live requested_id = router.query("order") else ""
+
+// An address that names no order gets the first one that's waiting.
+pub fn requested_order() -> Order {
+  menu.orders.first_where(order => order.id == @requested_id)
+    else @record.next_waiting()
+    else menu.orders[0]
+}

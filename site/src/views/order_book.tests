@@ -1,0 +1,63 @@
+import test_tabs { BrowserTab, css, open_tab }
+import ../helpers { bake, diagram, inside, moves, play }
+
+with test_tabs
+
+fn order_name(tab: BrowserTab) -> Text { tab.texts(css(".order-card h2")).join("") }
+
+test "serving an order leads to the next, which starts afresh" {
+  tab = open_tab("/")
+  play(tab, ["Fold over the right 3 columns", "Trim"])
+  bake(tab)
+  tab.click("Next order")
+  expect order_name(tab) == "Almond Finger" and diagram(tab, ".order-card") == "dad dcd dad"
+  expect inside(tab) == "d d d d / da dc da db / d d d d"
+  expect moves(tab) == "0 moves" and tab.is_disabled("Undo")
+  expect tab.attribute("Fold", "aria-pressed") == "true"
+  tab.back()
+  expect order_name(tab) == "Three-Way Turnover"
+}
+
+test "the best score is kept, even if the page is left while the pastry bakes" {
+  tab = open_tab("/")
+  play(tab, ["Fold over the right 3 columns", "Bake"])
+  tab.reload()
+  play(tab, ["Fold over the front row", "Trim", "Trim off the right 3 columns"])
+  bake(tab)
+  tab.visit("/")
+  expect order_name(tab) == "Almond Finger" and tab.texts(css(".total")) == ["★ 3/45"]
+  tab.click("Order book")
+  expect tab.texts(css(".score"))[..2] == ["Best 1, par 1", "Par 2"]
+  expect tab.count(css(".orders .earned")) == 3
+}
+
+test "a wrong pastry earns nothing" {
+  tab = open_tab("/")
+  bake(tab)
+  expect tab.texts(css(".total")) == ["★ 0/45"]
+}
+
+test "another order can be chosen while a pastry bakes" {
+  tab = open_tab("/")
+  play(tab, ["Bake", "Order book"])
+  expect diagram(tab, ".orders li:nth-child(5)") == "dacd"
+  tab.click(css(".orders li:nth-child(5) a"))
+  expect order_name(tab) == "Chocolate Kiss" and tab.count(css("dialog")) == 0
+  expect tab.is_visible("Bake")
+}
+
+test "two tabs both keep their scores" {
+  (first, second) = (open_tab("/"), open_tab("/?order=baton"))
+  play(first, ["Fold over the right 3 columns"])
+  play(second, ["Fold over the back row", "Roll"])
+  bake(first)
+  bake(second)
+  expect first.texts(css(".total")) == ["★ 6/45"] and second.texts(css(".total")) == ["★ 6/45"]
+}
+
+test "a strange address, or scores that can't be read, still give a game" {
+  tab = open_tab("/")
+  tab.store(:local, "scores", `{"best":{"turnover":-4}}`)
+  tab.visit("/?order=pizza")
+  expect order_name(tab) == "Three-Way Turnover" and tab.texts(css(".total")) == ["★ 0/45"]
+}
