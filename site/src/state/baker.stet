@@ -1,4 +1,5 @@
 // What the player is doing at the bench. The controls all act through here.
+import ../rules/hints { Hint }
 import ../rules/sheet { Move, Refusal }
 import ../scene/camera { Point, picture_width }
 import ../scene/drag { Drag, Intent, can_grab, place_under }
@@ -13,6 +14,8 @@ const preview_reach = 0.12
 
 pub var tool = Tool.fold
 pub var refusal: Refusal? = none
+pub var hint: Hint? = none
+pub live hinted_move: Move? = if @hint is some(:make(move, _)) { move } else { none }
 
 // A move changes the game at once, and this only shows it, so it's safe to cut short.
 var playing: Motion? = none
@@ -117,6 +120,13 @@ action animate(start: Motion) {
   @playing = none
 }
 
+pub fn ask_for_hint() {
+  tidy()
+  @hint = hints.hint_for(game.sheet, game.order)
+  if @hinted_move is some(:fold(_)) { @tool = :fold }
+  if @hinted_move is some(:trim(_)) { @tool = :trim }
+}
+
 pub fn undo() {
   tidy()
   game.undo_move()
@@ -138,5 +148,6 @@ pub fn tidy() {
   @playing = none
   @considered = none
   @grip = none
+  @hint = none
   @refusal = none
 }

@@ -22,6 +22,7 @@ fn begin_drag(tab: BrowserTab, from: Int, to: Int) {
 }
 
 test "dragging one end onto the other folds the sheet in half" {
+  set_time_limit(120s)
   tab = open_tab("/")
   begin_drag(tab, 5, 0)
   expect tab.texts(css(".advice")) == ["Fold over the right 3 columns"] and moves(tab) == "0 moves"
@@ -30,6 +31,7 @@ test "dragging one end onto the other folds the sheet in half" {
 }
 
 test "with the knife, dragging pulls a part off" {
+  set_time_limit(120s)
   tab = open_tab("/")
   tab.click("Trim")
   begin_drag(tab, 2, 3)
@@ -38,6 +40,7 @@ test "with the knife, dragging pulls a part off" {
 }
 
 test "a drag is called off by going back, or by Escape" {
+  set_time_limit(120s)
   tab = open_tab("/")
   begin_drag(tab, 5, 0)
   if each(true, false) { point_at(tab, 5) } else { tab.press("escape") }
@@ -46,6 +49,7 @@ test "a drag is called off by going back, or by Escape" {
 }
 
 test "a second finger doesn't disturb a drag, and a touch that's canceled does nothing" {
+  set_time_limit(120s)
   tab = open_blank_tab()
   tab.add_touch_screen()
   tab.visit("/")

@@ -16,7 +16,7 @@
 .chocolate .glint { stroke: #8a5238 }
 .almond .glint { stroke: #ffe9d6; stroke-dasharray: 4 13 }
 
-.steam path { fill: none; stroke: #fff; stroke-width: 9; stroke-linecap: round; opacity: 0; animation: drift 3s infinite linear }
+.steam path { fill: none; stroke: #fff; stroke-width: 9; stroke-linecap: round; opacity: 0; animation: drift 3s 5 linear }
 .steam path:nth-child(2) { animation-delay: 1s }
 .steam path:nth-child(3) { animation-delay: 0.4s }
 

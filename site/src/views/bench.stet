@@ -33,6 +33,7 @@ pub view Bench() {
 fn advice() -> Text {
   if baker.refusal is some(reason) { return words.explain(reason) }
   if baker.motion is some(motion) { return words.move_name(motion.before, motion.move) }
+  if baker.hint is some(hint) { return words.suggest(game.sheet, hint) }
   if oven.is_ready {
     return "That's just what was ordered. Into the oven with it!"
   }

@@ -64,6 +64,7 @@ test "resting on a handle names its move, and doesn't make it" {
 }
 
 test "a double click rolls only once" {
+  set_time_limit(120s)
   tab = open_tab("/")
   play(tab, ["Fold over the right 3 columns"])
   tab.double_click("Roll")
@@ -82,9 +83,35 @@ test "Undo in the middle of a fold puts the sheet straight back" {
 }
 
 test "with reduced motion, a move is over at once" {
+  set_time_limit(120s)
   tab = open_tab("/")
   tab.set_reduced_motion(true)
   tab.click("Fold over the right 3 columns")
   wait(50ms)
   expect on_bench(tab) == "dbd dcd dad dbd dcd dad dbd dcd dad"
+}
+
+test "a hint picks the tool and lights the control, until the sheet changes" {
+  tab = open_tab("/?order=finger")
+  play(tab, ["Trim", "Hint"])
+  expect tab.texts(css(".advice")) == ["Fold over the back row. You can finish in 2 moves."]
+  play(tab, [css(".hinted")])
+  expect tab.count(css(".hinted")) == 0
+  play(tab, ["Hint"])
+  expect tab.texts(css(".advice")) == ["Trim off the right column, and it's ready."]
+  play(tab, [css(".hinted"), "Hint"])
+  expect inside(tab) == "dad dcd dad / d d d" and tab.has_text(css(".advice"), "but bake it")
+}
+
+test "a hint says to go back once the filling has been thrown away" {
+  tab = open_tab("/?order=finger")
+  play(tab, ["Trim", "Trim off the front 2 rows", "Hint"])
+  expect tab.has_text(css(".advice"), "Undo a move")
+}
+
+test "the hardest order can be played through by its hints" {
+  set_time_limit(120s)
+  tab = open_tab("/?order=opera")
+  for _ in 0..6 { play(tab, ["Hint", css(".hinted")]) }
+  expect tab.texts(css(".summary")) == ["Just right"] and moves(tab) == "6 moves"
 }

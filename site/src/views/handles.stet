@@ -18,6 +18,7 @@ view Handle(sheet: Sheet, part: Part) {
 
   <button
     class="plain handle {baker.tool.name} {part.side.name}"
+    class.hinted={baker.hinted_move == @move}
     aria-label={words.move_name(sheet, @move)}
     style.left="{@place.x * 100.0 / picture_width}%"
     style.top="{@place.y * 100.0 / picture_height}%"

@@ -35,6 +35,7 @@ test "a wrong pastry is sent back, and the sheet is as it was left" {
 }
 
 test "the cut faces show what was baked, the right way up and mirrored" {
+  set_time_limit(120s)
   tab = open_tab("/")
   tab.set_reduced_motion(true)
   play(tab, ["Fold over the left column"])

@@ -14,7 +14,11 @@ pub view Toolbar() {
       </button>
     </div>
     // This stays enabled, so that a press can be told why it's refused.
-    <button class.blocked={game.sheet.roll_refusal() is not none} on.click={baker.play(:roll)}>
+    <button
+      class.hinted={baker.hinted_move == :roll}
+      class.blocked={game.sheet.roll_refusal() is not none}
+      on.click={baker.play(:roll)}
+    >
       <Icon name={icons.move_horizontal}/>"Roll"
     </button>
     <button class.ready={oven.is_ready} on.click={oven.bake()}>
@@ -26,6 +30,7 @@ pub view Toolbar() {
 pub view Tally() {
   <div class="tally">
     <p><b class="moves">{game.moves.with_noun("move", "moves")}</b>" · par {game.order.par}"</p>
+    <button on.click={baker.ask_for_hint()}><Icon name={icons.lightbulb}/>"Hint"</button>
     <button aria-label="Undo" data-tip="Undo" disabled={not game.can_undo} on.click={baker.undo()}>
       <Icon name={icons.undo_2}/>
     </button>

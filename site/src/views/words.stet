@@ -1,4 +1,5 @@
 // How the page speaks of moves and rows.
+import ../rules/hints { Hint }
 import ../rules/sheet { Move, Part, Refusal, Sheet, bench_length, max_rolls }
 
 pub fn row_name(y: Int) -> Char { Char(u8(y) + 'A') }
@@ -24,5 +25,14 @@ pub fn explain(refusal: Refusal) -> Text {
       "That filling would stick to the pin. Cover it or trim it off before you roll."
     :too_long => "There's no room to roll. The bench is only {bench_length} squares long."
     :too_thin => "The dough would tear. It can only be rolled {max_rolls} times."
+  }
+}
+
+pub fn suggest(sheet: Sheet, hint: Hint) -> Text {
+  match hint {
+    :make(move, 1) => "{move_name(sheet, move)}, and it's ready."
+    :make(move, remaining) => "{move_name(sheet, move)}. You can finish in {remaining} moves."
+    :bake => "There's nothing left to do but bake it."
+    :go_back => "The chef can't see a short way from here. Undo a move, and ask again."
   }
 }
