@@ -1,6 +1,9 @@
 // The saved scores, and which order the page's address asks for.
+import locale
 import router
 import storage
+import time
+import ../rules/special
 import ../rules/menu { Order }
 import ../rules/scores { Scores }
 
@@ -15,7 +18,12 @@ pub live requested_id = router.query("order") else ""
 
 // An address that names no order gets the first one that's waiting.
 pub fn requested_order() -> Order {
-  menu.orders.first_where(order => order.id == @requested_id)
-    else @record.next_waiting()
-    else menu.orders[0]
+  if special.with_id(@requested_id) is some(order) { return order }
+  named = menu.orders.first_where(order => order.id == @requested_id)
+  named else @record.next_waiting() else menu.orders[0]
+}
+
+pub fn open_special() {
+  today = locale.local_date(Clock.now()) else time.date(Clock.now())
+  router.push(link_to(special.id_for(today)))
 }

@@ -14,6 +14,10 @@ pub view Masthead() {
       <span class="wide-only">"Order book"</span>
       <span class="total">"★ {shop.record.total_stars()}/{menu.orders.size * 3}"</span>
     </button>
+    <button aria-label="Today's special" on.click={shop.open_special()}>
+      <Icon name={icons.croissant}/>
+      <span class="wide-only">"Today's special"</span>
+    </button>
   </header>
   if @shows_book { <OrderBook on.close={@shows_book = false}/> }
 }

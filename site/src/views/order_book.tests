@@ -61,3 +61,15 @@ test "a strange address, or scores that can't be read, still give a game" {
   tab.visit("/?order=pizza")
   expect order_name(tab) == "Three-Way Turnover" and tab.texts(css(".total")) == ["★ 0/45"]
 }
+
+test "today's special can be served, and its address gives a friend the same one" {
+  tab = open_tab("/")
+  tab.click("Today's special")
+  friend = open_tab(tab.address(), browser: "friend")
+  expect tab.address().contains("special-") and inside(friend) == inside(tab)
+  expect diagram(friend, ".order-card") == diagram(tab, ".order-card")
+
+  for _ in 0..4 { play(tab, ["Hint", css(".hinted")]) }
+  bake(tab)
+  expect tab.is_visible("Served in 4 moves. Par is 4.")
+}
