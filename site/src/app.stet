@@ -3,6 +3,7 @@ import router
 import widgets/tooltips
 import ./state/baker
 import ./state/game
+import ./state/keys
 import ./state/oven
 import ./state/shop
 import ./views/masthead { Masthead }
@@ -25,7 +26,7 @@ task follow_address {
 }
 
 view Page() {
-  <div class="bakery light" on.keydown.escape={baker.let_go()}>
+  <div class="bakery light" on.keydown={keys.press(event)}>
     <Masthead/>
     <main>
       <OrderCard order={game.order}/>

@@ -2,10 +2,12 @@
 import icons { Icon }
 import ../rules/menu
 import ../state/shop
+import ./help { Help }
 import ./order_book { OrderBook }
 
 pub view Masthead() {
   var shows_book = false
+  var shows_help = false
 
   <header>
     <h1>"Fold the " <em>"Perfect"</em> " Pastry"</h1>
@@ -18,6 +20,15 @@ pub view Masthead() {
       <Icon name={icons.croissant}/>
       <span class="wide-only">"Today's special"</span>
     </button>
+    <button
+      class="icon"
+      aria-label="How to play"
+      data-tip="How to play"
+      on.click={@shows_help = true}
+    >
+      <Icon name={icons.circle_question_mark}/>
+    </button>
   </header>
+  if @shows_help { <Help on.close={@shows_help = false}/> }
   if @shows_book { <OrderBook on.close={@shows_book = false}/> }
 }

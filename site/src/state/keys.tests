@@ -1,0 +1,26 @@
+import test_tabs { css, open_tab, wait }
+import ../helpers { inside }
+
+with test_tabs
+
+test "an order can be filled from the keyboard" {
+  tab = open_tab("/?order=baton")
+  tab.set_frame_rate(10)
+  tab.press_in("Fold over the back row", "enter")
+  wait(2s)
+  tab.press("r")
+  tab.press("ctrl+z")
+  expect inside(tab) == "dcd dad dcd"
+  tab.press("ctrl+shift+z")
+  tab.press("b")
+  tab.press("enter")
+  expect tab.is_visible("The perfect pastry!") and tab.is_focused("Next order")
+}
+
+test "the keys leave the sheet alone while it bakes, or while the help is open" {
+  tab = open_tab("/?order=baton")
+  helpers.play(tab, ["Fold over the back row", each("Bake", "How to play")])
+  tab.press(each("r", "ctrl+z"))
+  if tab.count(css("dialog")) == 1 { tab.click("Close") }
+  expect inside(tab) == "dcd dad dcd"
+}
