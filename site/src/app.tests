@@ -12,3 +12,11 @@ test "the first screen shows the first order, and what's inside its sheet" {
   expect on_bench(tab) == "db dc da d d d db dc da d d d db dc da d d d"
   expect tab.texts(css(".summary")) == ["3 too long", "3 too long", "3 too long"]
 }
+
+test "the sound stays off once it's turned off" {
+  tab = open_tab("/")
+  expect tab.attribute("Sound", "aria-pressed") == "true"
+  tab.click("Sound")
+  tab.reload()
+  expect tab.attribute("Sound", "aria-pressed") == "false"
+}

@@ -8,6 +8,7 @@ import ../scene/easing { ease }
 import ../scene/motion { Motion }
 import ../scene/tool { Tool }
 import ./game
+import ./sound { Sound }
 import ./timeline { Timeline }
 
 const preview_reach = 0.12
@@ -99,10 +100,18 @@ pub fn play(move: Move) {
   tidy()
   game.play(move) catch reason {
     @refusal = reason
+    sound.play(:refusal)
     return
   }
 
+  sound.play(sound_of(move))
   animate(Motion { before, move, after: game.sheet, reach })
+}
+
+table sound_of(move: Move) -> Sound {
+  :fold(_) => :fold
+  :trim(_) => :trim
+  :roll    => :roll
 }
 
 table time_for(move: Move) -> Duration {

@@ -4,6 +4,7 @@ import ../rules/layers { Row }
 import ./baker
 import ./game
 import ./shop
+import ./sound
 import ./timeline { Timeline }
 
 pub data Serving { row: Int, slice: Row, verdict: Verdict, moves: Size }
@@ -35,12 +36,17 @@ action watch() {
   @progress = 0.0
   var timeline = Timeline(4s)
   while await timeline.advance() { @progress = timeline.progress }
-  @progress = 1.0
+  serve()
 }
 
 pub fn hurry() {
   watch.stop()
+  serve()
+}
+
+fn serve() {
   @progress = 1.0
+  sound.play(if @is_ready { :applause } else { :refusal })
 }
 
 pub fn leave() {

@@ -2,6 +2,7 @@
 import icons { Icon }
 import ../rules/menu
 import ../state/shop
+import ../state/sound
 import ./help { Help }
 import ./order_book { OrderBook }
 
@@ -19,6 +20,15 @@ pub view Masthead() {
     <button aria-label="Today's special" on.click={shop.open_special()}>
       <Icon name={icons.croissant}/>
       <span class="wide-only">"Today's special"</span>
+    </button>
+    <button
+      class="icon"
+      aria-label="Sound"
+      data-tip="Sound"
+      aria-pressed={sound.is_on}
+      on.click={sound.toggle()}
+    >
+      <Icon name={if sound.is_on { icons.volume_2 } else { icons.volume_x }}/>
     </button>
     <button
       class="icon"
