@@ -1,5 +1,5 @@
 import test_tabs { css, open_tab }
-import ./helpers { diagram, inside, on_bench }
+import ./helpers { bake, diagram, inside, on_bench, play }
 
 with test_tabs
 
@@ -19,4 +19,12 @@ test "the sound stays off once it's turned off" {
   tab.click("Sound")
   tab.reload()
   expect tab.attribute("Sound", "aria-pressed") == "false"
+}
+
+test "every kind of move can be made with the sound on" {
+  set_time_limit(120s)
+  tab = open_tab("/?order=plait")
+  play(tab, ["Roll", "Fold over the back row", "Roll", "Trim", "Trim off the left 3 columns"])
+  bake(tab)
+  expect tab.is_visible("The perfect pastry!")
 }

@@ -1,7 +1,15 @@
 // Steps and questions that the page tests share.
-import test_tabs { BrowserTab, css, wait }
+import test_tabs { BrowserTab, css, open_tab, wait }
 
 pub const first_sheet = "db dc da d d d / db dc da d d d / db dc da d d d"
+
+// The simulated browser has no Web Audio, so a test that makes a sound runs in Chromium, which is
+// far slower.
+pub fn open_muted(address: Str) -> BrowserTab {
+  tab = open_tab(address)
+  tab.store(:local, "muted", "true")
+  tab
+}
 
 // Presses each button in turn, and lets each move play out.
 pub fn play(tab: BrowserTab, buttons: [Str]) {

@@ -1,10 +1,10 @@
-import test_tabs { css, open_tab, wait }
-import ../helpers { inside }
+import test_tabs { css, wait }
+import ../helpers { inside, open_muted }
 
 with test_tabs
 
 test "an order can be filled from the keyboard" {
-  tab = open_tab("/?order=baton")
+  tab = open_muted("/?order=baton")
   tab.set_frame_rate(10)
   tab.press_in("Fold over the back row", "enter")
   wait(2s)
@@ -18,7 +18,7 @@ test "an order can be filled from the keyboard" {
 }
 
 test "the keys leave the sheet alone while it bakes, or while the help is open" {
-  tab = open_tab("/?order=baton")
+  tab = open_muted("/?order=baton")
   helpers.play(tab, ["Fold over the back row", each("Bake", "How to play")])
   tab.press(each("r", "ctrl+z"))
   if tab.count(css("dialog")) == 1 { tab.click("Close") }

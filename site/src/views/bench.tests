@@ -1,10 +1,10 @@
-import test_tabs { css, open_tab, wait, role }
-import ../helpers { first_sheet, inside, moves, on_bench, play }
+import test_tabs { css, wait, role }
+import ../helpers { first_sheet, inside, moves, on_bench, open_muted, play }
 
 with test_tabs
 
 test "a fold is drawn layer by layer, and its slices are shown merged" {
-  tab = open_tab("/")
+  tab = open_muted("/")
   play(tab, ["Fold over the back row"])
   expect on_bench(tab) == "dbbd dccd daad dd dd dd db dc da d d d"
   expect inside(tab) == "dbd dcd dad d d d / db dc da d d d"
@@ -12,7 +12,7 @@ test "a fold is drawn layer by layer, and its slices are shown merged" {
 }
 
 test "each slice says how it compares with the order" {
-  tab = open_tab("/")
+  tab = open_muted("/")
   play(tab, ["Fold over the front row", "Trim", "Trim off the right 3 columns"])
   expect inside(tab) == "db dc da / dbd dcd dad"
   expect tab.texts(css(".summary")) == ["3 wrong", "Just right"]
@@ -25,7 +25,7 @@ test "each slice says how it compares with the order" {
 }
 
 test "a roll over exposed filling is refused, with a reason, and costs no move" {
-  tab = open_tab("/")
+  tab = open_muted("/")
   play(tab, ["Roll"])
   expect tab.has_text(css(".advice"), "would stick to the pin")
   expect inside(tab) == first_sheet and moves(tab) == "0 moves" and tab.is_disabled("Undo")
@@ -36,13 +36,13 @@ test "a roll over exposed filling is refused, with a reason, and costs no move" 
 }
 
 test "a roll that wouldn't fit on the bench says so" {
-  tab = open_tab("/")
+  tab = open_muted("/")
   play(tab, ["Fold over the right 3 columns", "Roll", "Roll", "Roll"])
   expect tab.has_text(css(".advice"), "only 12 squares long") and moves(tab) == "3 moves"
 }
 
 test "moves can be undone and redone, and so can starting over" {
-  tab = open_tab("/")
+  tab = open_muted("/")
   play(tab, ["Fold over the back row", "Fold over the front row", "Undo"])
   expect inside(tab) == "dbd dcd dad d d d / db dc da d d d" and moves(tab) == "1 move"
   play(tab, ["Redo"])
@@ -54,7 +54,7 @@ test "moves can be undone and redone, and so can starting over" {
 }
 
 test "resting on a handle names its move, and doesn't make it" {
-  tab = open_tab("/")
+  tab = open_muted("/")
   tab.hover("Fold over the left 2 columns")
   wait(1s)
   expect tab.texts(css(".advice")) == ["Fold over the left 2 columns"]
@@ -65,7 +65,7 @@ test "resting on a handle names its move, and doesn't make it" {
 
 test "a double click rolls only once" {
   set_time_limit(120s)
-  tab = open_tab("/")
+  tab = open_muted("/")
   play(tab, ["Fold over the right 3 columns"])
   tab.double_click("Roll")
   expect tab.count(css(".rolling-pin")) == 1
@@ -74,7 +74,7 @@ test "a double click rolls only once" {
 }
 
 test "Undo in the middle of a fold puts the sheet straight back" {
-  tab = open_tab("/")
+  tab = open_muted("/")
   tab.click("Fold over the back row")
   wait(300ms)
   tab.click("Undo")
@@ -84,7 +84,7 @@ test "Undo in the middle of a fold puts the sheet straight back" {
 
 test "with reduced motion, a move is over at once" {
   set_time_limit(120s)
-  tab = open_tab("/")
+  tab = open_muted("/")
   tab.set_reduced_motion(true)
   tab.click("Fold over the right 3 columns")
   wait(50ms)
@@ -92,7 +92,7 @@ test "with reduced motion, a move is over at once" {
 }
 
 test "a hint picks the tool and lights the control, until the sheet changes" {
-  tab = open_tab("/?order=finger")
+  tab = open_muted("/?order=finger")
   play(tab, ["Trim", "Hint"])
   expect tab.texts(css(".advice")) == ["Fold over the back row. You can finish in 2 moves."]
   play(tab, [css(".hinted")])
@@ -104,14 +104,14 @@ test "a hint picks the tool and lights the control, until the sheet changes" {
 }
 
 test "a hint says to go back once the filling has been thrown away" {
-  tab = open_tab("/?order=finger")
+  tab = open_muted("/?order=finger")
   play(tab, ["Trim", "Trim off the front 2 rows", "Hint"])
   expect tab.has_text(css(".advice"), "Undo a move")
 }
 
 test "the hardest order can be played through by its hints" {
   set_time_limit(120s)
-  tab = open_tab("/?order=opera")
+  tab = open_muted("/?order=opera")
   for _ in 0..6 { play(tab, ["Hint", css(".hinted")]) }
   expect tab.texts(css(".summary")) == ["Just right"] and moves(tab) == "6 moves"
 }

@@ -1,12 +1,12 @@
 import test_tabs { BrowserTab, css, open_tab }
-import ../helpers { bake, diagram, inside, moves, play }
+import ../helpers { bake, diagram, inside, moves, open_muted, play }
 
 with test_tabs
 
 fn order_name(tab: BrowserTab) -> Text { tab.texts(css(".order-card h2")).join("") }
 
 test "serving an order leads to the next, which starts afresh" {
-  tab = open_tab("/")
+  tab = open_muted("/")
   play(tab, ["Fold over the right 3 columns", "Trim"])
   bake(tab)
   tab.click("Next order")
@@ -19,7 +19,7 @@ test "serving an order leads to the next, which starts afresh" {
 }
 
 test "the best score is kept, even if the page is left while the pastry bakes" {
-  tab = open_tab("/")
+  tab = open_muted("/")
   play(tab, ["Fold over the right 3 columns", "Bake"])
   tab.reload()
   play(tab, ["Fold over the front row", "Trim", "Trim off the right 3 columns"])
@@ -32,13 +32,13 @@ test "the best score is kept, even if the page is left while the pastry bakes" {
 }
 
 test "a wrong pastry earns nothing" {
-  tab = open_tab("/")
+  tab = open_muted("/")
   bake(tab)
   expect tab.texts(css(".total")) == ["★ 0/45"]
 }
 
 test "another order can be chosen while a pastry bakes" {
-  tab = open_tab("/")
+  tab = open_muted("/")
   play(tab, ["Bake", "Order book"])
   expect diagram(tab, ".orders li:nth-child(5)") == "dacd"
   tab.click(css(".orders li:nth-child(5) a"))
@@ -47,7 +47,7 @@ test "another order can be chosen while a pastry bakes" {
 }
 
 test "two tabs both keep their scores" {
-  (first, second) = (open_tab("/"), open_tab("/?order=baton"))
+  (first, second) = (open_muted("/"), open_muted("/?order=baton"))
   play(first, ["Fold over the right 3 columns"])
   play(second, ["Fold over the back row", "Roll"])
   bake(first)
@@ -56,14 +56,14 @@ test "two tabs both keep their scores" {
 }
 
 test "a strange address, or scores that can't be read, still give a game" {
-  tab = open_tab("/")
+  tab = open_muted("/")
   tab.store(:local, "scores", `{"best":{"turnover":-4}}`)
   tab.visit("/?order=pizza")
   expect order_name(tab) == "Three-Way Turnover" and tab.texts(css(".total")) == ["★ 0/45"]
 }
 
 test "today's special can be served, and its address gives a friend the same one" {
-  tab = open_tab("/")
+  tab = open_muted("/")
   tab.click("Today's special")
   friend = open_tab(tab.address(), browser: "friend")
   expect tab.address().contains("special-") and inside(friend) == inside(tab)

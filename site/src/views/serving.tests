@@ -1,10 +1,10 @@
-import test_tabs { css, open_tab, wait }
-import ../helpers { bake, inside, play }
+import test_tabs { css, wait }
+import ../helpers { bake, inside, open_muted, play }
 
 with test_tabs
 
 test "a pastry rises, and only then opens to be judged" {
-  tab = open_tab("/")
+  tab = open_muted("/")
   play(tab, ["Fold over the right 3 columns"])
   expect tab.texts(css(".advice")) == ["That's just what was ordered. Into the oven with it!"]
   play(tab, ["Bake"])
@@ -17,7 +17,7 @@ test "a pastry rises, and only then opens to be judged" {
 }
 
 test "the knife finds the right slice, and extra moves cost a star" {
-  tab = open_tab("/")
+  tab = open_muted("/")
   play(tab, ["Fold over the front row", "Trim", "Trim off the right 3 columns"])
   bake(tab)
   expect tab.is_visible("Cut through slice B") and tab.is_visible("Served in 2 moves. Par is 1.")
@@ -25,7 +25,7 @@ test "the knife finds the right slice, and extra moves cost a star" {
 }
 
 test "a wrong pastry is sent back, and the sheet is as it was left" {
-  tab = open_tab("/")
+  tab = open_muted("/")
   play(tab, ["Fold over the back row"])
   bake(tab)
   expect tab.is_visible("The slice is 3 squares too long.")
@@ -36,7 +36,7 @@ test "a wrong pastry is sent back, and the sheet is as it was left" {
 
 test "the cut faces show what was baked, the right way up and mirrored" {
   set_time_limit(120s)
-  tab = open_tab("/")
+  tab = open_muted("/")
   tab.set_reduced_motion(true)
   play(tab, ["Fold over the left column"])
   expect inside(tab).starts_with("dcbd da d d d /")
