@@ -1,17 +1,12 @@
-// What the player is doing at the bench. The controls all act through here.
+// What the player is doing at the bench.
 import ../rules/hints { Hint }
 import ../rules/sheet { Move, Refusal }
-import ../scene/camera { Point, picture_width }
-import ../scene/drag { Drag, Intent, can_grab, place_under }
-import ../scene/space { Vector }
-import ../scene/easing { ease }
 import ../scene/motion { Motion }
 import ../scene/tool { Tool }
 import ./game
+import ./hand
 import ./sound { Sound }
 import ./timeline { Timeline }
-
-const preview_reach = 0.12
 
 pub var tool = Tool.fold
 pub var refusal: Refusal? = none
@@ -21,72 +16,26 @@ pub live hinted_move: Move? = if @hint is some(:make(move, _)) { move } else { n
 // A move changes the game at once, and this only shows it, so it's safe to cut short.
 var playing: Motion? = none
 
-// The move whose handle is under the pointer or has the focus, and how far it has begun.
-var considered: Move? = none
-var lift = 0.0
-
-data Grip { pointer: Int, drag: Drag }
-
-var grip: Grip? = none
-
-live intent = if @grip is some(held) {
-  held.drag.intent(@tool, game.sheet)
-} else {
-  @considered.map(move => Intent { move, reach: @lift })
-}
-
 pub live is_busy = @playing is not none
 pub live motion = if @is_busy { @playing } else { preview() }
 
 fn preview() -> Motion? {
-  Intent { move, reach } = try @intent
-  after = game.sheet.after(move) catch _ { return none }
-  Motion { before: game.sheet, move, after, reach }
-}
-
-pub fn consider(move: Move) {
-  if @considered == move { return }
-  @refusal = none
-  @considered = move
-  raise()
-}
-
-action raise() {
-  restart if running
-
-  @lift = 0.0
-  var timeline = Timeline(180ms)
-  while await timeline.advance() { @lift = preview_reach * ease(timeline.progress) }
-  @lift = preview_reach
-}
-
-pub fn look_away() { @considered = none }
-
-fn place_of(event: PointerEvent) -> Vector {
-  scale = picture_width / event.width
-  place_under(game.sheet, Point { x: event.x * scale, y: event.y * scale })
+  intent = try hand.intent(@tool)
+  after = game.sheet.after(intent.move) catch _ { return none }
+  Motion { before: game.sheet, move: intent.move, after, reach: intent.reach }
 }
 
 pub fn grab(event: PointerEvent) {
-  place = place_of(event)
-  is_second_finger = @grip is some(held) and held.pointer != event.id
-  if event.button != 0 or is_second_finger or not can_grab(game.sheet, place) { return }
+  if not hand.can_take_hold(event) { return }
   tidy()
-  @grip = Grip { pointer: event.id, drag: Drag { from: place, to: place } }
-}
-
-pub fn pull(event: PointerEvent) {
-  place = place_of(event)
-  if edit @grip is some(held) and held.pointer == event.id { held.drag.to = place }
+  hand.take_hold(event)
 }
 
 pub fn release(event: PointerEvent) {
-  if @grip?.pointer != event.id { return }
-  if @intent is some(asked) { play(asked.move) }
-  let_go()
+  if not hand.is_holding(event) { return }
+  if hand.intent(@tool) is some(intent) { play(intent.move) }
+  hand.let_go()
 }
-
-pub fn let_go() { @grip = none }
 
 pub fn choose(chosen: Tool) {
   tidy()
@@ -155,8 +104,7 @@ pub fn start_over() {
 pub fn tidy() {
   animate.stop()
   @playing = none
-  @considered = none
-  @grip = none
+  hand.let_go()
   @hint = none
   @refusal = none
 }

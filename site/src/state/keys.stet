@@ -1,6 +1,7 @@
 // The keyboard's shortcuts.
 import widgets/shortcuts { Command }
 import ./baker
+import ./hand
 import ./oven
 
 pub type Shortcut = fold | trim | roll | bake | hint | undo | redo
@@ -20,7 +21,7 @@ var listener = shortcuts.Listener()
 pub fn press(event: KeyEvent) {
   // The sheet is out of reach once it's in the oven.
   if oven.serving is not none { return }
-  if event.key == "Escape" { baker.let_go() }
+  if event.key == "Escape" { hand.let_go() }
   shortcut = @listener.press(event, commands) else return
   match shortcut {
     :fold => baker.choose(:fold)

@@ -4,6 +4,7 @@ import ../scene/camera { picture_height, picture_width }
 import ../scene/scene
 import ../scene/space { Vector }
 import ../state/baker
+import ../state/hand
 import ../state/game
 import ./handles { Handles, Leaders }
 import ./pastry { Pastry }
@@ -55,9 +56,9 @@ view Picture() {
     role="img"
     aria-label="The sheet, {game.sheet.length()} long and {game.sheet.depth()} deep"
     on.pointerdown={baker.grab(event)}
-    on.pointermove={baker.pull(event)}
+    on.pointermove={hand.pull(event)}
     on.pointerup={baker.release(event)}
-    on.pointercancel={baker.let_go()}
+    on.pointercancel={hand.let_go()}
   >
     if not baker.is_busy {
       <Leaders sheet={game.sheet}/>

@@ -4,6 +4,7 @@ import ../rules/sheet { Part, Sheet, Side }
 import ../scene/camera { picture_height, picture_width }
 import ../scene/tool { handle_place, handle_size, line_end }
 import ../state/baker
+import ../state/hand
 import ./words
 
 pub view Handles(sheet: Sheet) {
@@ -23,10 +24,10 @@ view Handle(sheet: Sheet, part: Part) {
     style.left="{@place.x * 100.0 / picture_width}%"
     style.top="{@place.y * 100.0 / picture_height}%"
     style.width="{handle_size(sheet, part) * 100.0 / picture_width}%"
-    on.pointermove={if not event.touch { baker.consider(@move) }}
-    on.pointerleave={baker.look_away()}
-    on.focus={baker.consider(@move)}
-    on.blur={baker.look_away()}
+    on.pointermove={if not event.touch { hand.consider(@move) }}
+    on.pointerleave={hand.look_away()}
+    on.focus={hand.consider(@move)}
+    on.blur={hand.look_away()}
     on.click={baker.play(@move)}
   >
     <span class="knob">
