@@ -16,17 +16,27 @@ pub data Intent { move: Move, reach: F64 }
 const shortest_drag = 0.35
 
 // A press this near the sheet takes hold of its edge.
-const grab_margin = 0.4
+const grab_margin = 0.6
 
-// The place on the sheet's grid that's under a point of the picture.
+// The place on the pastry that's seen at a point of the picture, or else the place on the bench.
 pub fn place_under(sheet: Sheet, point: Point) -> Vector {
-  scene.camera_for(sheet).unproject(point, scene.height_of(sheet) / 2.0)
+  (lens, thickness) = (scene.camera_for(sheet), scene.layer_height(sheet))
+  for level in reverse 1..=scene.most_layers(sheet) {
+    place = lens.unproject(point, F64(level) * thickness)
+    if scene.layers_at(sheet, place) >= level { return place }
+  }
+
+  lens.unproject(point, 0.0)
 }
 
 pub fn can_grab(sheet: Sheet, place: Vector) -> Bool {
-  margin = grab_margin + scene.height_of(sheet) / 2.0
-  -margin < place.x < F64(sheet.length()) + margin
-    and -margin < place.y < F64(sheet.depth()) + margin
+  -grab_margin < place.x < F64(sheet.length()) + grab_margin
+    and -grab_margin < place.y < F64(sheet.depth()) + grab_margin
+}
+
+// A drag stays at the height where it began.
+pub fn Drag.pull_to(edit self, sheet: Sheet, point: Point) {
+  @to = scene.camera_for(sheet).unproject(point, @from.z)
 }
 
 pub fn Drag.intent(self, tool: Tool, sheet: Sheet) -> Intent? {

@@ -26,3 +26,12 @@ test "a twitch, or a drag that would take the whole sheet, asks for nothing" {
   expect asked(:fold, (3.5, 1.5), (6.0, 1.5)) is none
   expect asked(:trim, (0.5, 1.5), (2.0, 1.5)) is none
 }
+
+test "a press on top of a stack takes hold of that stack, however tall it is" {
+  uneven = sheet_of("dbdbdbd dbd / dbdbdbd d")
+  (x, y) = (each(0, 1), each(0, 1))
+  height = F64(uneven.at(x, y).size) * scene.layer_height(uneven)
+  top = Vector { x: F64(x) + 0.5, y: F64(y) + 0.5, z: height }
+  place = place_under(uneven, scene.camera_for(uneven).project(top))
+  expect place.x.is_near(top.x, 0.01) and place.y.is_near(top.y, 0.01)
+}

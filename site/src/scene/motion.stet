@@ -65,7 +65,7 @@ fn Motion.thickness(self) -> F64 { mix(layer_height(@before), layer_height(@afte
 fn Motion.folding(self, flap: Part) -> List<Block> {
   hinge = Hinge {
     pivot: axis(flap.side) * F64(flap.line)
-      + Vector { z: scene.most_layers(@after) * @thickness() / 2.0 },
+      + Vector { z: F64(scene.most_layers(@after)) * @thickness() / 2.0 },
     outward: outward(flap.side),
   }
 
@@ -87,8 +87,7 @@ fn Motion.folding(self, flap: Part) -> List<Block> {
 
 fn Motion.swung(self, block: Block, hinge: Hinge) -> Block {
   landing = hinge.swing(block.frame, pi).at(0.5, 0.5, F64(block.stack.size))
-  beneath = @before.at(landing.x.floor().to_int_clamped(), landing.y.floor().to_int_clamped())
-  gap = landing.z - F64(beneath.size) * @thickness()
+  gap = landing.z - F64(scene.layers_at(@before, landing)) * @thickness()
 
   var frame = hinge.swing(block.frame, pi * @extent())
   frame.origin += frame.up.unit() * gap * ease(phase(@progress, 0.7, 1.0))

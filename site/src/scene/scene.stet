@@ -15,16 +15,20 @@ pub fn camera_for(sheet: Sheet) -> Camera {
   camera.fitting(Vector { x: F64(sheet.length()), y: F64(sheet.depth()), z: height_of(sheet) })
 }
 
-pub fn height_of(sheet: Sheet) -> F64 { most_layers(sheet) * layer_height(sheet) }
+pub fn height_of(sheet: Sheet) -> F64 { F64(most_layers(sheet)) * layer_height(sheet) }
 
 // Rolling thins the layers by less than half, so that they can still be seen. A very tall pile is
 // squashed to fit the picture.
 pub fn layer_height(sheet: Sheet) -> F64 {
-  min(0.19 * (0.68).powi(sheet.rolls), 2.0 / most_layers(sheet))
+  min(0.19 * (0.68).powi(sheet.rolls), 2.0 / F64(most_layers(sheet)))
 }
 
-pub fn most_layers(sheet: Sheet) -> F64 {
-  F64(sheet.rows.flat_map(row => row.map(stack => stack.size)).max() else 0)
+pub fn most_layers(sheet: Sheet) -> Int {
+  sheet.rows.flat_map(row => row.map(stack => stack.size)).max() else 0
+}
+
+pub fn layers_at(sheet: Sheet, place: Vector) -> Int {
+  sheet.at(place.x.floor().to_int_clamped(), place.y.floor().to_int_clamped()).size
 }
 
 // One block for each square, from the back left to the front right.

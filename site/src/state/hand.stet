@@ -40,10 +40,12 @@ action raise() {
 
 pub fn look_away() { @considered = none }
 
-fn place_of(event: PointerEvent) -> Vector {
+fn point_of(event: PointerEvent) -> Point {
   scale = picture_width / event.width
-  place_under(game.sheet, Point { x: event.x * scale, y: event.y * scale })
+  Point { x: event.x * scale, y: event.y * scale }
 }
+
+fn place_of(event: PointerEvent) -> Vector { place_under(game.sheet, point_of(event)) }
 
 pub fn is_holding(event: PointerEvent) -> Bool { @grip?.pointer == event.id }
 
@@ -58,8 +60,9 @@ pub fn take_hold(event: PointerEvent) {
 }
 
 pub fn pull(event: PointerEvent) {
-  place = place_of(event)
-  if is_holding(event) and edit @grip is some(held) { held.drag.to = place }
+  if is_holding(event) and edit @grip is some(held) {
+    held.drag.pull_to(game.sheet, point_of(event))
+  }
 }
 
 pub fn let_go() {
