@@ -1,6 +1,7 @@
 // The page's title, and the buttons beside it.
 import icons { Icon }
 import ../rules/menu
+import ../state/oven
 import ../state/shop
 import ../state/sound
 import ./help { Help }
@@ -17,7 +18,13 @@ pub view Masthead() {
       <span class="wide-only">"Order book"</span>
       <span class="total">"★ {shop.record.total_stars()}/{menu.orders.size * 3}"</span>
     </button>
-    <button aria-label="Today's special" on.click={shop.open_special()}>
+    <button
+      aria-label="Today's special"
+      on.click={
+        oven.leave()
+        shop.open_special()
+      }
+    >
       <Icon name={icons.croissant}/>
       <span class="wide-only">"Today's special"</span>
     </button>

@@ -1,6 +1,7 @@
 // The dialog in which to choose an order.
 import ../rules/menu { Order }
 import ../state/game
+import ../state/oven
 import ../state/shop
 import ./panel { Panel }
 import ./slice { SliceDiagram }
@@ -21,7 +22,10 @@ view Ticket(number: Int, order: Order, on.choose) {
     class="ticket"
     href={shop.link_to(order.id)}
     aria-current={if order.id == game.order.id { "page" }}
-    on.click={on.choose()}
+    on.click={
+      oven.leave()
+      on.choose()
+    }
   >
     <b>"{number}. {order.name}"</b>
     <div aria-hidden="true"><SliceDiagram stacks={order.slice}/></div>

@@ -73,3 +73,22 @@ test "today's special can be served, and its address gives a friend the same one
   bake(tab)
   expect tab.is_visible("Served in 4 moves. Par is 4.")
 }
+
+test "choosing the order that has just been baked goes back to its bench" {
+  tab = open_muted("/")
+  bake(tab)
+  play(tab, ["Order book", css(".ticket[aria-current]")])
+  expect tab.is_visible("Bake")
+}
+
+test "the last order ends the book, and can be tried again" {
+  tab = open_muted("/")
+  others = menu.orders[1..].map(order => "\"{order.id}\":9").join(",")
+  tab.store(:local, "scores", "\{\"best\":\{{others}}}")
+  play(tab, ["Fold over the right 3 columns"])
+  bake(tab)
+  expect tab.is_visible("You've served every order in the book. Bravo, chef!")
+  expect tab.texts(css(".total")) == ["★ 17/45"]
+  tab.click("Try again")
+  expect inside(tab) == helpers.first_sheet and moves(tab) == "0 moves"
+}
