@@ -60,6 +60,10 @@ main {
   * { animation: none !important; transition: none !important }
 }
 
+@media (min-width: 88rem) and (min-height: 54rem) {
+  :root { font-size: 115% }
+}
+
 @media (max-width: 52rem) {
   .bakery { height: auto; gap: 0.4rem; padding: 1.6rem 0.6rem 1rem }
   main { grid-template: "order" "bench" "inside" / minmax(0, 1fr); gap: 0.6rem }

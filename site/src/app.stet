@@ -6,9 +6,9 @@ import ./state/game
 import ./state/keys
 import ./state/oven
 import ./state/shop
-import ./views/masthead { Masthead }
 import ./views/bench { Bench }
 import ./views/inside { Inside }
+import ./views/masthead { Masthead }
 import ./views/order_card { OrderCard }
 
 task follow_address {

@@ -12,7 +12,7 @@ pub data Order {
   slice: Row,
   // The fewest moves in which it can be done.
   par: Size,
-  tip: Text = "",
+  tip: Text = "Make any one slice match the order card, and then bake it.",
 }
 
 pub const orders: List<Order> = [
@@ -24,7 +24,7 @@ pub const orders: List<Order> = [
     sheet: sheet_of("db dc da d d d / db dc da d d d / db dc da d d d"),
     slice: row_of("dbd dcd dad"),
     par: 1,
-    tip: "Drag one half of the sheet over the other, or press an arrow beside a line.",
+    tip: "Make a slice that matches the order card. Drag one half of the sheet over the other, or press an arrow.",
   },
   Order {
     id: "finger",

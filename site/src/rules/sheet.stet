@@ -72,6 +72,7 @@ pub fn Sheet.parts(self) -> List<Part> {
 
 pub fn Sheet.after(self, move: Move) -> Sheet {
   claim if succeeds and move is :fold(flap) { is_fold(self, flap, result) }
+  claim if succeeds and move is :trim(offcut) { is_trim(self, offcut, result) }
   claim if succeeds and move is :roll { not @has_exposed_filling() }
 
   match move {
@@ -119,6 +120,7 @@ pub fn Sheet.rolled(self) -> Sheet {
 // Cuts a part off, and throws it away.
 pub fn Sheet.trimmed(self, offcut: Part) -> Sheet {
   claim succeeds == @has(offcut)
+  claim if succeeds { is_trim(self, offcut, result) }
 
   if not @has(offcut) { fail Refusal.no_such_line }
   rows = match offcut.side {
@@ -203,6 +205,17 @@ spec fn is_fold(before: Sheet, flap: Part, after: Sheet) -> Bool {
         stack == square(before, x, start + y) + square(before, x, mirror - y).reversed()
       }
     }
+  }
+}
+
+// After a trim, the squares on the other side of the line are left, just as they were.
+spec fn is_trim(before: Sheet, offcut: Part, after: Sheet) -> Bool {
+  left = if offcut.side == :left { offcut.line } else { 0 }
+  right = if offcut.side == :right { offcut.line } else { before.length() }
+  back = if offcut.side == :back { offcut.line } else { 0 }
+  front = if offcut.side == :front { offcut.line } else { before.depth() }
+  after.length() == right - left and after.depth() == front - back and every y, row in after.rows {
+    every x, stack in row { stack == square(before, left + x, back + y) }
   }
 }
 

@@ -30,7 +30,7 @@ fn for_day(day: Date) -> Order {
       id: id_for(day),
       name: "{weekdays[day.weekday() - 1]} {shapes[rng.below(shapes.size)]}",
       customer: "the shop window",
-      wish: "Something new for {day}, to stop them in the street.",
+      wish: "Something new each day, to stop them in the street.",
       sheet: start,
       slice,
       par,

@@ -70,7 +70,8 @@ pub fn Loaf.seams(self) -> List<Seam> {
 
 // Whether this layer lines up with one of its own kind in the stack to the left.
 fn Loaf.carries_on(self, x: Int, level: Int) -> Bool {
-  (some(left), some(stack)) = (@stacks.get(x - 1), @stacks.get(x)) else return false
+  left = @stacks.get(x - 1) else return false
+  stack = @stacks.get(x) else return false
   left.size == stack.size and left[level] == stack[level]
 }
 

@@ -20,7 +20,7 @@ pub fn height_of(sheet: Sheet) -> F64 { F64(most_layers(sheet)) * layer_height(s
 // Rolling thins the layers by less than half, so that they can still be seen. A very tall pile is
 // squashed to fit the picture.
 pub fn layer_height(sheet: Sheet) -> F64 {
-  min(0.19 * (0.68).powi(sheet.rolls), 2.0 / F64(most_layers(sheet)))
+  min(0.19 * (0.8).powi(sheet.rolls), 2.0 / F64(most_layers(sheet)))
 }
 
 pub fn most_layers(sheet: Sheet) -> Int {

@@ -1,8 +1,8 @@
 // The order in hand, and what has been done to its sheet.
 import extra/undo
-import ./shop
 import ../rules/menu { Order }
 import ../rules/sheet { Move, Sheet }
+import ./shop
 
 data Attempt { sheet: Sheet, moves: Size = 0 }
 

@@ -3,9 +3,9 @@ import locale
 import router
 import storage
 import time
-import ../rules/special
 import ../rules/menu { Order }
 import ../rules/scores { Scores }
+import ../rules/special
 
 live saved = storage.slot("scores", Scores {})
 pub live record = @saved.value
@@ -19,8 +19,8 @@ pub live requested_id = router.query("order") else ""
 // An address that names no order gets the first one that's waiting.
 pub fn requested_order() -> Order {
   if special.with_id(@requested_id) is some(order) { return order }
-  named = menu.orders.first_where(order => order.id == @requested_id)
-  named else @record.next_waiting() else menu.orders[0]
+  if menu.orders.first_where(it => it.id == @requested_id) is some(order) { return order }
+  @record.next_waiting() else menu.orders[0]
 }
 
 pub fn open_special() {

@@ -1,6 +1,13 @@
 .baked { display: block; width: 100%; overflow: visible; animation: appear 0.4s }
 
-.rim { fill: none; stroke: var(--berry); stroke-width: 4; stroke-dasharray: 1 11; stroke-linecap: round }
+.rim {
+  fill: none;
+  stroke: var(--berry);
+  stroke-width: 4;
+  stroke-dasharray: 1 11;
+  stroke-linecap: round;
+}
+
 .half { stroke-linejoin: round; stroke-linecap: round }
 .sugar { fill: #fffaf0 }
 .crumb { fill: #fceec9; stroke: #c9802f; stroke-width: 7 }
@@ -16,7 +23,15 @@
 .chocolate .glint { stroke: #8a5238 }
 .almond .glint { stroke: #ffe9d6; stroke-dasharray: 4 13 }
 
-.steam path { fill: none; stroke: #fff; stroke-width: 9; stroke-linecap: round; opacity: 0; animation: drift 3s 5 linear }
+.steam path {
+  fill: none;
+  stroke: #fff;
+  stroke-width: 9;
+  stroke-linecap: round;
+  opacity: 0;
+  animation: drift 3s 5 linear;
+}
+
 .steam path:nth-child(2) { animation-delay: 1s }
 .steam path:nth-child(3) { animation-delay: 0.4s }
 

@@ -11,7 +11,15 @@
   outline: none;
 }
 
-.picture { display: block; width: 100%; overflow: visible; user-select: none; touch-action: none; cursor: grab }
+.picture {
+  display: block;
+  width: 100%;
+  overflow: visible;
+  user-select: none;
+  touch-action: none;
+  cursor: grab;
+}
+
 .picture:active { cursor: grabbing }
 .row-name { fill: #d5e6e6; font: italic 22px var(--font-heading); text-anchor: middle }
 

@@ -4,16 +4,16 @@ import ../scene/camera { picture_height, picture_width }
 import ../scene/scene
 import ../scene/space { Vector }
 import ../state/baker
-import ../state/hand
 import ../state/game
+import ../state/hand
+import ../state/oven
 import ./handles { Handles, Leaders }
 import ./pastry { Pastry }
 import ./rolling_pin { RollingPin }
-import ../state/oven
 import ./serving { Counter }
-import ./worktop { Worktop }
 import ./toolbar { Tally, Toolbar }
 import ./words { row_name }
+import ./worktop { Worktop }
 
 pub view Bench() {
   <section class="bench" aria-label="Workbench" tabindex="-1">

@@ -26,8 +26,18 @@
 }
 
 .trim .knob { background: var(--berry); box-shadow: 0 0 0 1.5px #f3bcc2 }
-.hinted .knob { background: var(--butter); box-shadow: 0 0 14px 4px var(--butter); color: var(--ink) }
-.handle:is(:hover, :focus-visible) .knob { background: var(--paper); color: var(--ink); scale: 1.15 }
+
+.hinted .knob {
+  background: var(--butter);
+  box-shadow: 0 0 14px 4px var(--butter);
+  color: var(--ink);
+}
+
+.handle:is(:hover, :focus-visible) .knob {
+  background: var(--paper);
+  color: var(--ink);
+  scale: 1.15;
+}
 
 /* Each icon is drawn for a part on the left, and is turned to suit the other sides. */
 .right .knob { transform: scaleX(-1) }

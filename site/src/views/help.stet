@@ -26,7 +26,7 @@ pub view Help(on.close) {
       "Touching layers of one kind count as one, and a slice may match from either end. "
       "Par is the fewest moves possible, and earns three stars. Up to two more earn two."
     </p>
-    <shortcuts.Sheet class="keys wide-only" commands={keys.commands}/>
+    <div class="wide-only"><shortcuts.Sheet class="keys" commands={keys.commands}/></div>
   </Panel>
 }
 

@@ -29,4 +29,10 @@ li { display: grid; margin: 0; min-width: 0 }
 .ticket:hover { rotate: -1.5deg }
 .ticket[aria-current] { border-color: var(--berry); box-shadow: 0 0 0 2px var(--berry) }
 b { font: 700 1rem / 1.1 var(--font-heading) }
-.score { display: flex; justify-content: space-between; font-size: 0.75rem; color: var(--faded-ink) }
+
+.score {
+  display: flex;
+  justify-content: space-between;
+  font-size: 0.75rem;
+  color: var(--faded-ink);
+}

@@ -16,6 +16,11 @@ rect { stroke-linejoin: round; vector-effect: non-scaling-stroke }
 .flakes { fill: #ffe9d6; stroke: #b55f3d; stroke-width: 0.025 }
 
 /* When a roll is refused, the fillings that are in the way are picked out. */
-:global(.sticky) .flat:not(.dough) { stroke: #e3203c; stroke-width: 6; animation: throb 0.35s 4 alternate }
+
+:global(.sticky) .flat:not(.dough) {
+  stroke: #e3203c;
+  stroke-width: 6;
+  animation: throb 0.35s 4 alternate;
+}
 
 @keyframes throb { to { stroke-width: 13 } }

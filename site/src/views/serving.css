@@ -7,7 +7,14 @@
 }
 
 .heat.lit { opacity: 1; animation: appear 0.5s }
-.caption { z-index: 1; margin: 0; padding-top: 1rem; font: italic 1.25rem var(--font-heading); text-align: center }
+
+.caption {
+  z-index: 1;
+  margin: 0;
+  padding-top: 1rem;
+  font: italic 1.25rem var(--font-heading);
+  text-align: center;
+}
 
 .receipt {
   z-index: 1;

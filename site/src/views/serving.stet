@@ -2,9 +2,9 @@
 import router
 import ../rules/judging { Verdict }
 import ../state/baker
-import ../state/shop
 import ../state/game
 import ../state/oven { Serving }
+import ../state/shop
 import ./baked_pastry { BakedPastry }
 import ./stars { Stars }
 import ./words

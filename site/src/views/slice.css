@@ -15,10 +15,23 @@
 /* Each filling has a texture as well as a color, for those who can't tell the colors apart. */
 .dough { background: var(--dough) }
 .butter { background: linear-gradient(#ffe27a 35%, var(--butter) 35%) }
-.chocolate { background: repeating-linear-gradient(90deg, var(--chocolate) 0 12px, #3a1d10 12px 14px) }
-.almond { background: radial-gradient(3px 1.5px, #ffe9d6 85%, transparent) center / 11px 100% var(--almond) }
 
-.mark { display: grid; place-items: center; padding-top: 2px; font-size: 0.8rem; color: var(--berry) }
+.chocolate {
+  background: repeating-linear-gradient(90deg, var(--chocolate) 0 12px, #3a1d10 12px 14px);
+}
+
+.almond {
+  background: radial-gradient(3px 1.5px, #ffe9d6 85%, transparent) center / 11px 100% var(--almond);
+}
+
+.mark {
+  display: grid;
+  place-items: center;
+  padding-top: 2px;
+  font-size: 0.8rem;
+  color: var(--berry);
+}
+
 .mark.right { color: var(--leaf) }
 
 .legend {

@@ -31,11 +31,25 @@
 .pair button:first-child { border-radius: var(--radius) 0 0 var(--radius) }
 .pair button:last-child { border-radius: 0 var(--radius) var(--radius) 0 }
 
-.tally { z-index: 1; display: flex; align-items: center; gap: 0.35rem; padding: 0.75rem 0.9rem 0 1.2rem }
+.tally {
+  z-index: 1;
+  display: flex;
+  align-items: center;
+  gap: 0.35rem;
+  padding: 0.75rem 0.9rem 0 1.2rem;
+}
+
 .tally p { flex: 1; margin: 0; color: #d5e6e6; white-space: nowrap }
 .moves { font: 700 1.5rem var(--font-heading); color: var(--paper) }
 
-.tally button { height: 2.5rem; padding: 0 0.75rem; border: 0; background: #1e434bb0; color: var(--paper) }
+.tally button {
+  height: 2.5rem;
+  padding: 0 0.75rem;
+  border: 0;
+  background: #1e434bb0;
+  color: var(--paper);
+}
+
 .tally button:hover { background: #16343a }
 .tally button:disabled { opacity: 0.4 }
 .tally button:focus-visible { outline-color: var(--paper) }
