@@ -115,3 +115,25 @@ test "the hardest order can be played through by its hints" {
   for _ in 0..6 { play(tab, ["Hint", css(".hinted")]) }
   expect tab.texts(css(".summary")) == ["Just right"] and moves(tab) == "6 moves"
 }
+
+test "layers are drawn from the bottom up, on the bench and in a diagram" {
+  set_time_limit(120s)
+  tab = open_muted("/")
+  play(tab, ["Fold over the left column"])
+  stack = each(".block:first-child > :nth-child(2)", ".inside li:first-child")
+  butter = tab.bounding_box(css("{stack} .butter"))
+  expect butter.y < tab.bounding_box(css("{stack} .chocolate")).y
+}
+
+test "a handle stands by the line that it folds along" {
+  set_time_limit(120s)
+  tab = open_muted("/")
+
+  // This is the front edge of the front left square.
+  edge = tab.bounding_box(css(".block:nth-child(13) > :nth-child(2)"))
+  handle = tab.bounding_box("Fold over the left column")
+  expect handle.x < edge.x + edge.width < handle.x + 1.5 * handle.width
+  expect edge.y < handle.y < edge.y + handle.height
+  expect tab.bounding_box("Fold over the back row").y
+    < tab.bounding_box("Fold over the front row").y
+}
