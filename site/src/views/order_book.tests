@@ -74,6 +74,19 @@ test "today's special can be served, and its address gives a friend the same one
   expect tab.is_visible("Served in 4 moves. Par is 4.")
 }
 
+// The page draws it up in JavaScript, where special.tests runs native code.
+test "a special's address gives its fixed puzzle, and its score is saved under that address" {
+  tab = open_muted("/?order=special-2027-01-08")
+  expect order_name(tab) == "Friday Strudel"
+  expect inside(tab) == "d da dc d / dc db da d / d db d d"
+  expect diagram(tab, ".order-card") == "dbcdad dbcdad dacd dacd"
+
+  for _ in 0..4 { play(tab, ["Hint", css(".hinted")]) }
+  bake(tab)
+  expect tab.stored(:local, "scores") == `{"best":{"special-2027-01-08":4}}`
+  expect tab.texts(css(".total")) == ["★ 0/45"]
+}
+
 test "choosing the order that has just been baked goes back to its bench" {
   tab = open_muted("/")
   bake(tab)
