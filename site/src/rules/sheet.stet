@@ -26,17 +26,25 @@ pub type Sheet { pub readonly rows: List<Row>, pub readonly rolls: Int }
   // A sheet is always a rectangle, and never empty.
   claim @rows.size > 0 and @rows[0].size > 0
   claim every row in @rows { row.size == @rows[0].size }
+  // It never overhangs the bench, and has never been rolled more than three times.
+  claim @rows[0].size <= 12 and 0 <= @rolls <= 3
 
-// Returns none unless the rows make a rectangle.
+// Returns none unless the rows make a rectangle that fits on the bench.
 pub fn Sheet.of(take rows: List<Row>) -> Sheet? {
+  claim (result is not none)
+    == (rows.size > 0
+      and 1 <= rows[0].size <= 12
+      and every row in rows { row.size == rows[0].size })
+  claim if result is some(sheet) { sheet.rows == rows and sheet.rolls == 0 }
+
   length = (try rows.first()).size
-  if length == 0 or rows.any(row => row.size != length) { return none }
+  if length == 0 or length > bench_length or rows.any(row => row.size != length) { return none }
   Sheet { rows, rolls: 0 }
 }
 
 // Reads a sheet that's written in the source, with "/" between its rows.
 pub fn sheet_of(letters: Str) -> Sheet {
-  Sheet.of(letters.split('/').list().map(row => layers.row_of(row))) else panic("not a rectangle")
+  Sheet.of(letters.split('/').list().map(row => layers.row_of(row))) else panic("not a sheet")
 }
 
 pub fn Sheet.length(self) -> Int { @rows[0].size }
@@ -50,6 +58,8 @@ pub fn Sheet.at(self, x: Int, y: Int) -> Stack {
 
 // How many squares lie between this side and the opposite one.
 pub fn Sheet.span(self, side: Side) -> Int {
+  claim result == if side is :left | :right { @rows[0].size } else { @rows.size }
+
   if side.is_lengthwise { @length() } else { @depth() }
 }
 
@@ -70,10 +80,16 @@ pub fn Sheet.parts(self) -> List<Part> {
   parts
 }
 
+// The page makes every move through here.
 pub fn Sheet.after(self, move: Move) -> Sheet {
-  claim if succeeds and move is :fold(flap) { is_fold(self, flap, result) }
-  claim if succeeds and move is :trim(offcut) { is_trim(self, offcut, result) }
+  claim never panics
+  claim succeeds == allows(self, move)
+  claim if succeeds { is_step(self, move, result) }
+  claim if succeeds and move is :fold(_) { has_same_layers(result.rows, @rows) }
   claim if succeeds and move is :roll { not @has_exposed_filling() }
+
+  // The reason that the player is given is true.
+  claim if fails reason { is_reason(self, move, reason) }
 
   match move {
     :fold(flap) => @folded(flap)
@@ -83,10 +99,15 @@ pub fn Sheet.after(self, move: Move) -> Sheet {
 }
 
 pub fn Sheet.has_exposed_filling(self) -> Bool {
+  claim result == not is_covered(self)
+
   @rows.any(row => row.any(stack => layers.has_filling_on_top(stack)))
 }
 
 pub fn Sheet.roll_refusal(self) -> Refusal? {
+  claim (result is none) == allows(self, :roll)
+  claim if result is some(reason) { is_reason(self, :roll, reason) }
+
   if @has_exposed_filling() { return :filling_exposed }
   if @length() * 2 > bench_length { return :too_long }
   if @rolls >= max_rolls { return :too_thin }
@@ -98,19 +119,9 @@ pub fn Sheet.rolled(self) -> Sheet {
   claim fails == (@has_exposed_filling() or @length() > 6 or @rolls >= 3)
 
   // The rolling pin never touches anything but dough.
-  claim if succeeds {
-    every row in @rows {
-      every stack in row { stack.is_empty() or stack.last() == Layer.dough }
-    }
-  }
-
-  claim if succeeds {
-    result.length() == 2 * @length()
-      and result.depth() == @depth()
-      and every y, row in result.rows {
-        every x, stack in row { stack == @rows[y][x / 2] }
-      }
-  }
+  claim if succeeds { is_covered(self) }
+  claim if succeeds { is_roll(self, result) and result.rolls == @rolls + 1 }
+  claim if fails reason { is_reason(self, :roll, reason) }
 
   if @roll_refusal() is some(reason) { fail reason }
   rows = @rows.map(row => List.filled_by(row.size * 2, x => row[x / 2]))
@@ -120,7 +131,7 @@ pub fn Sheet.rolled(self) -> Sheet {
 // Cuts a part off, and throws it away.
 pub fn Sheet.trimmed(self, offcut: Part) -> Sheet {
   claim succeeds == @has(offcut)
-  claim if succeeds { is_trim(self, offcut, result) }
+  claim if succeeds { is_trim(self, offcut, result) and result.rolls == @rolls }
 
   if not @has(offcut) { fail Refusal.no_such_line }
   rows = match offcut.side {
@@ -136,7 +147,7 @@ pub fn Sheet.trimmed(self, offcut: Part) -> Sheet {
 // Flips a part over onto the rest. Whatever reaches past the far edge lands on the bench.
 pub fn Sheet.folded(self, flap: Part) -> Sheet {
   claim succeeds == @has(flap)
-  claim if succeeds { is_fold(self, flap, result) }
+  claim if succeeds { is_fold(self, flap, result) and result.rolls == @rolls }
 
   // No layer is lost, and none is made.
   claim if succeeds { has_same_layers(result.rows, @rows) }
@@ -186,6 +197,38 @@ proof fn same_layers_by_row(a: [Row], b: [Row]) {
   if a.size > 0 { same_layers_by_row(a[..a.size - 1], b[..b.size - 1]) }
 }
 
+// Any inner line can be folded or trimmed along, from either side.
+pub spec fn allows(sheet: Sheet, move: Move) -> Bool {
+  match move {
+    :fold(part) | :trim(part) => 0 < part.line < sheet.span(part.side)
+    :roll => is_covered(sheet) and sheet.length() <= 6 and sheet.rolls < 3
+  }
+}
+
+spec fn is_covered(sheet: Sheet) -> Bool {
+  every row in sheet.rows {
+    every stack in row { stack.is_empty() or stack.last() == Layer.dough }
+  }
+}
+
+spec fn is_reason(sheet: Sheet, move: Move, reason: Refusal) -> Bool {
+  match reason {
+    :no_such_line => move != :roll
+    :filling_exposed => move == :roll and not is_covered(sheet)
+    :too_long => move == :roll and sheet.length() > 6
+    :too_thin => move == :roll and sheet.rolls == 3
+  }
+}
+
+// The move is allowed, and `after` is what it makes. Only a roll changes the count of rolls.
+pub spec fn is_step(before: Sheet, move: Move, after: Sheet) -> Bool {
+  allows(before, move) and match move {
+    :fold(flap) => is_fold(before, flap, after) and after.rolls == before.rolls
+    :trim(offcut) => is_trim(before, offcut, after) and after.rolls == before.rolls
+    :roll => is_roll(before, after) and after.rolls == before.rolls + 1
+  }
+}
+
 // After a fold, each square has the stack that stayed there, and on top of that, upside down, the
 // stack from its mirror image across the line.
 spec fn is_fold(before: Sheet, flap: Part, after: Sheet) -> Bool {
@@ -217,6 +260,15 @@ spec fn is_trim(before: Sheet, offcut: Part, after: Sheet) -> Bool {
   after.length() == right - left and after.depth() == front - back and every y, row in after.rows {
     every x, stack in row { stack == square(before, left + x, back + y) }
   }
+}
+
+// After a roll, each stack lies on two squares, side by side.
+spec fn is_roll(before: Sheet, after: Sheet) -> Bool {
+  after.length() == 2 * before.length()
+    and after.depth() == before.depth()
+    and every y, row in after.rows {
+      every x, stack in row { stack == square(before, x / 2, y) }
+    }
 }
 
 spec fn square(sheet: Sheet, x: Int, y: Int) -> [Layer] {

@@ -8,6 +8,11 @@ test "a sheet has to be a rectangle" {
   expect Sheet.of([layers.row_of("d d"), layers.row_of("d")]) is none
 }
 
+test "a sheet has to fit on the bench" {
+  expect Sheet.of([layers.row_of("d ".repeat(12))])?.length() == 12
+  expect Sheet.of([layers.row_of("d ".repeat(13))]) is none
+}
+
 test "a fold reverses the layers that it lifts, from each side" {
   expect folded("dba dc", :left, 1) == sheet_of("dcabd")
   expect folded("dba dc", :right, 1) == sheet_of("dbacd")

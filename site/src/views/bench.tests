@@ -41,6 +41,21 @@ test "a roll that wouldn't fit on the bench says so" {
   expect tab.has_text(css(".advice"), "only 12 squares long") and moves(tab) == "3 moves"
 }
 
+test "a fourth roll would tear the dough, until one of the three is undone" {
+  tab = open_muted("/?order=croissant")
+  play(tab, [
+    "Fold over the left column",
+    "Roll",
+    "Roll",
+    "Roll",
+    "Fold over the left 4 columns",
+    "Roll",
+  ])
+  expect tab.has_text(css(".advice"), "only be rolled 3 times") and moves(tab) == "5 moves"
+  play(tab, ["Undo", "Undo", "Roll"])
+  expect tab.count(css(".refused")) == 0 and moves(tab) == "4 moves"
+}
+
 test "moves can be undone and redone, and so can starting over" {
   tab = open_muted("/")
   play(tab, ["Fold over the back row", "Fold over the front row", "Undo"])
