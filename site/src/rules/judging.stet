@@ -58,6 +58,7 @@ fn likeness(slice: [Stack], order: [Stack]) -> (Int, Int) {
 
 pub fn stars(moves: Size, par: Size) -> Int {
   claim 1 <= result <= 3 and (result == 3) == (moves <= par)
+  claim (result == 1) == (moves - par > 2)
 
   if moves <= par { 3 } else if moves <= par + 2 { 2 } else { 1 }
 }

@@ -12,11 +12,17 @@ pub fn Scores.record(edit self, id: Str, moves: Size) {
   // Playing again never costs anyone a score that they had.
   claim every other, before in old @best { @best.get(other) is some(now) and now <= before }
 
+  // No other order gains, loses or changes a score.
+  claim every other: Text { other == id or @best.get(other) == (old @best).get(other) }
+
   @best[id] = min(moves, @best.get(id) else moves)
 }
 
 // This is 0 for an order that hasn't been served.
 pub fn Scores.stars(self, order: Order) -> Int {
+  claim (result == 0) == not @best.has(order.id)
+  claim if @best.get(order.id) is some(best) { result == judging.stars(best, order.par) }
+
   moves = @best.get(order.id) else return 0
   judging.stars(moves, order.par)
 }
