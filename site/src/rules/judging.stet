@@ -7,6 +7,11 @@ pub type Verdict = perfect | too_short(by: Int) | too_long(by: Int) | wrong_stac
 
 pub fn judge(slice: [Stack], order: [Stack]) -> Verdict {
   claim (result == :perfect) == (shows(slice, order) or shows(slice, order.reversed()))
+  claim if result is :too_short(by) { by > 0 and slice.size + by == order.size }
+  claim if result is :too_long(by) { by > 0 and slice.size - by == order.size }
+  claim if result is :wrong_stacks(count) {
+    slice.size == order.size and count > 0 and count == fewest_crosses(slice, order)
+  }
 
   if slice.size < order.size { return :too_short(order.size - slice.size) }
   if slice.size > order.size { return :too_long(slice.size - order.size) }
@@ -22,6 +27,14 @@ spec fn shows(slice: [Stack], order: [Stack]) -> Bool {
 // Whether each stack of the slice is as ordered, going by the better face. There are no marks for
 // a slice of the wrong length.
 pub fn marks(slice: [Stack], order: [Stack]) -> List<Bool> {
+  claim if slice.size != order.size { result.is_empty() }
+
+  // The marks all go by one face, and there are as many crosses as `judge` says are wrong.
+  claim if slice.size == order.size {
+    (result == ticks(slice, order) or result == ticks(slice, order.reversed()))
+      and crosses(result) == fewest_crosses(slice, order)
+  }
+
   if slice.size != order.size { return [] }
   (near, far) = (compare(slice, order), compare(slice, order.reversed()))
   if far.count(is_right => not is_right) < near.count(is_right => not is_right) {
@@ -31,7 +44,24 @@ pub fn marks(slice: [Stack], order: [Stack]) -> List<Bool> {
   }
 }
 
+spec fn ticks(slice: [Stack], order: [Stack]) -> [Bool] {
+  require slice.size == order.size
+
+  range_list(0, slice.size).map(x => without_repeats(slice[x]) == without_repeats(order[x]))
+}
+
+spec fn crosses(stacks: [Bool]) -> Int { stacks.count(is_right => not is_right) }
+
+spec fn fewest_crosses(slice: [Stack], order: [Stack]) -> Int {
+  require slice.size == order.size
+
+  min(crosses(ticks(slice, order)), crosses(ticks(slice, order.reversed())))
+}
+
 fn compare(slice: [Stack], order: [Stack]) -> List<Bool> {
+  proved require slice.size == order.size
+  claim result == ticks(slice, order)
+
   List.filled_by(slice.size, x => look_alike(slice[x], order[x]))
 }
 

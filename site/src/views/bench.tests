@@ -1,4 +1,4 @@
-import test_tabs { css, wait, role }
+import test_tabs { BrowserTab, css, wait, role }
 import ../helpers { first_sheet, inside, moves, on_bench, open_muted, play }
 
 with test_tabs
@@ -22,6 +22,34 @@ test "each slice says how it compares with the order" {
   play(tab, ["Trim off the left column"])
   expect tab.texts(css(".summary")) == ["1 too short", "1 too short"]
   expect moves(tab) == "3 moves"
+}
+
+// Reads the marks under the first slice by their drawings. A tick has one stroke, and a cross two.
+fn first_marks(tab: BrowserTab) -> Text {
+  List
+    .filled_by(tab.count(css(".inside li:first-child .mark")), x => {
+      mark = ".inside li:first-child .column:nth-child({x + 1}) .mark"
+      drawing = tab.attribute(css("{mark} path"), "d") else panic("the mark has no drawing")
+      is_tick = drawing.bytes.count(it => it == 'M') == 1
+      expect is_tick == (tab.count(css("{mark}.right")) == 1)
+      if is_tick { "✓" } else { "✗" }
+    })
+    .join("")
+}
+
+test "each mark stands under its own stack, whichever face is the better" {
+  (fold, slice, marks) = each(
+    ("Fold over the right 2 columns", "db dcd dad /", "✗✓✓"),
+    ("Fold over the left 3 columns", "dad dcd bd /", "✓✓✗"),
+  )
+  tab = open_muted("/")
+  play(tab, ["Trim", "Trim off the right column", "Fold"])
+  expect first_marks(tab) == "" and tab.texts(css(".summary"))[0] == "2 too long"
+  play(tab, [fold])
+  expect inside(tab).starts_with(slice)
+  expect first_marks(tab) == marks and tab.texts(css(".summary"))[0] == "1 wrong"
+  helpers.bake(tab)
+  expect tab.is_visible("1 stack has the wrong layers.")
 }
 
 test "a roll over exposed filling is refused, with a reason, and costs no move" {
