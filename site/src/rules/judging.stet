@@ -6,7 +6,7 @@ import ./sheet { Sheet }
 pub type Verdict = perfect | too_short(by: Int) | too_long(by: Int) | wrong_stacks(count: Int)
 
 pub fn judge(slice: [Stack], order: [Stack]) -> Verdict {
-  claim (result == :perfect) == (shows(slice, order) or shows(slice, order.reversed()))
+  claim (result == :perfect) == matches(slice, order)
   claim if result is :too_short(by) { by > 0 and slice.size + by == order.size }
   claim if result is :too_long(by) { by > 0 and slice.size - by == order.size }
   claim if result is :wrong_stacks(count) {
@@ -17,6 +17,10 @@ pub fn judge(slice: [Stack], order: [Stack]) -> Verdict {
   if slice.size > order.size { return :too_long(slice.size - order.size) }
   wrong = marks(slice, order).count(is_right => not is_right)
   if wrong == 0 { :perfect } else { :wrong_stacks(wrong) }
+}
+
+pub spec fn matches(slice: [Stack], order: [Stack]) -> Bool {
+  shows(slice, order) or shows(slice, order.reversed())
 }
 
 spec fn shows(slice: [Stack], order: [Stack]) -> Bool {
@@ -46,6 +50,7 @@ pub fn marks(slice: [Stack], order: [Stack]) -> List<Bool> {
 
 spec fn ticks(slice: [Stack], order: [Stack]) -> [Bool] {
   require slice.size == order.size
+  claim (crosses(result) == 0) == shows(slice, order)
 
   range_list(0, slice.size).map(x => without_repeats(slice[x]) == without_repeats(order[x]))
 }

@@ -72,9 +72,26 @@ pub fn Sheet.as_seen(self) -> Sheet {
 
 // Every part that could be folded over or trimmed off.
 pub fn Sheet.parts(self) -> List<Part> {
+  claim every part in result { @has(part) }
+  claim every part: Part {
+    if @has(part) { result.has(part) }
+  }
+
   var parts = List<Part>()
-  for side in Side.all {
-    for line in 1..@span(side) { parts.push(Part { side, line }) }
+  for done, side in Side.all {
+    invariant every part: Part {
+      if @has(part) and Int(part.side) < done { parts.has(part) }
+    }
+
+    for line in 1..@span(side) {
+      invariant every part: Part {
+        if @has(part) and (Int(part.side) < done or (part.side == side and part.line < line)) {
+          parts.has(part)
+        }
+      }
+
+      parts.push(Part { side, line })
+    }
   }
 
   parts

@@ -1,18 +1,29 @@
 // A breadth-first search for the shortest way to fill an order.
 import ./judging
 import ./layers { Stack }
-import ./sheet { Move, Sheet }
+import ./sheet { Move, Sheet, allows }
 
 data Trail { sheet: Sheet, moves: List<Move> }
 
 pub fn legal_moves(sheet: Sheet) -> List<Move> {
+  claim every move in result { allows(sheet, move) }
+  claim every move: Move {
+    if allows(sheet, move) { result.has(move) }
+  }
+
   var moves = sheet.parts().map(part => Move.fold(part))
   if sheet.roll_refusal() is none { moves.push(:roll) }
   moves + sheet.parts().map(part => Move.trim(part))
 }
 
 pub fn is_solved(sheet: Sheet, order: [Stack]) -> Bool {
+  claim result == has_order(sheet, order)
+
   sheet.rows.any(row => judging.judge(row, order) == :perfect)
+}
+
+spec fn has_order(sheet: Sheet, order: [Stack]) -> Bool {
+  any row in sheet.rows { judging.matches(row, order) }
 }
 
 // Returns none if there's no way within `max_moves`, or if it has looked at `patience` sheets
