@@ -24,6 +24,7 @@ pub fn has_filling_on_top(stack: [Layer]) -> Bool {
 // The stack as a customer sees it, where touching layers of one kind count as one.
 pub fn merged(stack: [Layer]) -> Stack {
   claim result == without_repeats(stack)
+  claim without_repeats(result) == result by { merging_twice_changes_nothing(stack) }
 
   var seen = List<Layer>()
   for layer in stack {
@@ -34,11 +35,17 @@ pub fn merged(stack: [Layer]) -> Stack {
 }
 
 pub spec fn without_repeats(stack: [Layer]) -> [Layer] {
-  claim result.last() == stack.last()
+  claim result.last() == stack.last() and result.first() == stack.first()
 
   top = stack.last() else return []
   below = stack[..stack.size - 1]
   if below.last() == top { without_repeats(below) } else { without_repeats(below) + [top] }
+}
+
+proof fn merging_twice_changes_nothing(stack: [Layer]) {
+  claim without_repeats(without_repeats(stack)) == without_repeats(stack)
+
+  if stack.size > 0 { merging_twice_changes_nothing(stack[..stack.size - 1]) }
 }
 
 // Doubling a layer, anywhere in a stack, never changes what the customer sees.
@@ -56,6 +63,36 @@ pub proof fn different_layers_all_count(stack: [Layer]) {
   claim without_repeats(stack) == stack
 
   if stack.size > 0 { different_layers_all_count(stack[..stack.size - 1]) }
+}
+
+// How a folded stack looks depends only on how its two halves looked.
+pub proof fn halves_decide_the_look(under: [Layer], lifted: [Layer]) {
+  claim without_repeats(under + lifted.reversed())
+    == joined(without_repeats(under), without_repeats(lifted).reversed())
+
+  merging_joins(under, lifted.reversed())
+  merging_reverses(lifted)
+}
+
+pub spec fn joined(below: [Layer], above: [Layer]) -> [Layer] {
+  if above.size > 0 and below.last() == above[0] { below + above[1..] } else { below + above }
+}
+
+proof fn merging_joins(below: [Layer], above: [Layer]) {
+  claim without_repeats(below + above) == joined(without_repeats(below), without_repeats(above))
+
+  if above.size > 0 { merging_joins(below, above[..above.size - 1]) }
+}
+
+proof fn merging_reverses(stack: [Layer]) {
+  claim without_repeats(stack.reversed()) == without_repeats(stack).reversed()
+
+  if stack.last() is some(top) {
+    below = stack[..stack.size - 1]
+    merging_reverses(below)
+    merging_joins([top], below.reversed())
+    prove stack.reversed() == [top] + below.reversed()
+  }
 }
 
 // Reads a row that's written in the source. In "d dbd", the second stack has butter inside.

@@ -1,6 +1,8 @@
 // The sheet of pastry on the bench, and what a baker can do to it.
-import ./layers { Layer, Row, Stack }
+import ./layers { Layer, Row, Stack, without_repeats }
 import ./stacking { amount_in_row, amount_in_rows, lay_row, lay_rows, row_at, stack_at }
+
+part proofs/sheet
 
 // Without these limits, rolling and folding in turn would double the layers for ever.
 pub const bench_length = 12
@@ -67,6 +69,11 @@ pub fn Sheet.has(self, part: Part) -> Bool { 0 < part.line < @span(part.side) }
 
 // The same sheet, with touching layers of one kind merged.
 pub fn Sheet.as_seen(self) -> Sheet {
+  claim are_alike(self, result)
+  claim every y, row in result.rows {
+    every x, stack in row { stack == without_repeats(square(self, x, y)) }
+  }
+
   Sheet { rows: @rows.map(row => row.map(stack => layers.merged(stack))), rolls: @rolls }
 }
 
@@ -285,6 +292,18 @@ spec fn is_roll(before: Sheet, after: Sheet) -> Bool {
     and after.depth() == before.depth()
     and every y, row in after.rows {
       every x, stack in row { stack == square(before, x / 2, y) }
+    }
+}
+
+// The sheets differ at most in how many touching layers of one kind they have.
+pub spec fn are_alike(a: Sheet, b: Sheet) -> Bool {
+  a.rolls == b.rolls
+    and a.length() == b.length()
+    and a.depth() == b.depth()
+    and every y in 0..a.depth() {
+      every x in 0..a.length() {
+        without_repeats(a.rows[y][x]) == without_repeats(b.rows[y][x])
+      }
     }
 }
 
