@@ -3,6 +3,7 @@ import ./judging
 import ./layers { Stack }
 import ./sheet { Move, Sheet, alike_allow_the_same, alike_stay_alike, allows, are_alike, is_step }
 
+part proofs/shortest
 part proofs/solver
 
 data Trail { sheet: Sheet, moves: List<Move> }
@@ -36,6 +37,16 @@ pub spec fn fills(sheet: Sheet, moves: [Move], order: [Stack]) -> Bool {
   }
 }
 
+// Some way of playing fills the order in this many moves, or fewer.
+pub spec fn can_fill(sheet: Sheet, order: [Stack], moves: Int) -> Bool {
+  if moves < 0 { return false }
+  has_order(sheet, order) or any move: Move {
+    any next: Sheet {
+      is_step(sheet, move, next) and can_fill(next, order, moves - 1)
+    }
+  }
+}
+
 // Returns none if there's no way within `max_moves`, or if it has looked at `patience` sheets
 // without finding one.
 pub fn solve(
@@ -44,32 +55,56 @@ pub fn solve(
   max_moves: Int,
   patience: Int = Int.max_value(),
 ) -> List<Move>? {
-  claim if result is some(moves) { fills(start, moves, order) }
+  claim if result is some(moves) {
+    fills(start, moves, order) and moves.size <= max(0, max_moves)
+  }
+
+  // Nobody can do it in fewer moves.
+  claim if result is some(moves) { not can_fill(start, order, moves.size - 1) }
+  claim if result is none and patience == Int.max_value() { not can_fill(start, order, max_moves) }
 
   if is_solved(start, order) { return [] }
   var seen = Set<Sheet>(), waiting = Deque<Trail>()
   waiting.push_back(Trail { sheet: start, moves: [] })
+  proof first_frontier(start, order, seen, waiting.items())
 
   while waiting.pop_front() is some(trail) {
-    invariant every other in waiting.items() { leads_to(start, other.moves, other.sheet) }
+    invariant is_frontier(start, order, seen, waiting.items())
 
+    prove is_frontier(start, order, seen, [trail] + waiting.items())
+    proof none_is_shorter(start, order, seen, [trail] + waiting.items())
     if trail.moves.size >= max_moves or seen.size >= patience { return none }
-    for move in legal_moves(trail.sheet) {
-      invariant every other in waiting.items() { leads_to(start, other.moves, other.sheet) }
+    choices = legal_moves(trail.sheet)
+    for done, move in choices {
+      invariant is_frontier(start, order, seen, [trail] + waiting.items())
+      invariant every tried in choices[..done] { has_outcome(seen, trail.sheet, tried) }
 
       made = trail.sheet.after(move) catch _ { panic("a legal move was refused") }
 
       // Sheets that look alike stay alike whatever is done to them, so one can stand for all.
       next = made.as_seen()
+      proof one_stands_for_all(trail.sheet, move, made, next)
       if seen.has(next) { continue }
       moves = trail.moves + [move]
       proof leads_on(start, trail.moves, trail.sheet, move, made, next)
       proof if has_order(next, order) { leading_there_fills(start, moves, next, order) }
       if is_solved(next, order) { return moves }
+      spec (seen_before, rest) = (seen, waiting.items())
       seen.add(next)
       waiting.push_back(Trail { sheet: next, moves })
+      proof frontier_grows(
+        start,
+        order,
+        seen_before,
+        [trail] + rest,
+        seen,
+        [trail] + waiting.items(),
+      )
     }
+
+    proof frontier_moves_on(start, order, seen, trail, waiting.items())
   }
 
+  proof none_is_shorter(start, order, seen, waiting.items())
   none
 }

@@ -1,4 +1,4 @@
-// Why the search's answer works, and why there's no shorter one.
+// Why the moves that the search finds fill the order.
 part of solver
 
 // Each move is allowed in its turn, and together they make a sheet that looks like `end`.
