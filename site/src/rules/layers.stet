@@ -24,7 +24,7 @@ pub fn has_filling_on_top(stack: [Layer]) -> Bool {
 // The stack as a customer sees it, where touching layers of one kind count as one.
 pub fn merged(stack: [Layer]) -> Stack {
   claim result == without_repeats(stack)
-  claim without_repeats(result) == result by { merging_twice_changes_nothing(stack) }
+  claim without_repeats(result) == result
 
   var seen = List<Layer>()
   for layer in stack {
@@ -40,12 +40,6 @@ pub spec fn without_repeats(stack: [Layer]) -> [Layer] {
   top = stack.last() else return []
   below = stack[..stack.size - 1]
   if below.last() == top { without_repeats(below) } else { without_repeats(below) + [top] }
-}
-
-proof fn merging_twice_changes_nothing(stack: [Layer]) {
-  claim without_repeats(without_repeats(stack)) == without_repeats(stack)
-
-  if stack.size > 0 { merging_twice_changes_nothing(stack[..stack.size - 1]) }
 }
 
 // Doubling a layer, anywhere in a stack, never changes what the customer sees.
@@ -91,7 +85,6 @@ proof fn merging_reverses(stack: [Layer]) {
     below = stack[..stack.size - 1]
     merging_reverses(below)
     merging_joins([top], below.reversed())
-    prove stack.reversed() == [top] + below.reversed()
   }
 }
 

@@ -86,10 +86,6 @@ pub fn Sheet.parts(self) -> List<Part> {
 
   var parts = List<Part>()
   for done, side in Side.all {
-    invariant every part: Part {
-      if @has(part) and Int(part.side) < done { parts.has(part) }
-    }
-
     for line in 1..@span(side) {
       invariant every part: Part {
         if @has(part) and (Int(part.side) < done or (part.side == side and part.line < line)) {

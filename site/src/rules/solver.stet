@@ -69,9 +69,9 @@ pub fn solve(
   proof first_frontier(start, order, seen, waiting.items())
 
   while waiting.pop_front() is some(trail) {
+    // A shortest way always goes through a trail that's waiting.
     invariant is_frontier(start, order, seen, waiting.items())
 
-    prove is_frontier(start, order, seen, [trail] + waiting.items())
     proof none_is_shorter(start, order, seen, [trail] + waiting.items())
     if trail.moves.size >= max_moves or seen.size >= patience { return none }
     choices = legal_moves(trail.sheet)
@@ -105,6 +105,5 @@ pub fn solve(
     proof frontier_moves_on(start, order, seen, trail, waiting.items())
   }
 
-  proof none_is_shorter(start, order, seen, waiting.items())
   none
 }

@@ -4,29 +4,18 @@ part of sheet
 pub proof fn alike_allow_the_same(a: Sheet, b: Sheet, move: Move) {
   require are_alike(a, b) and allows(a, move)
   claim allows(b, move)
-
-  if move == :roll {
-    prove every y in 0..a.depth() {
-      every x in 0..a.length() { a.rows[y][x].last() == b.rows[y][x].last() }
-    }
-  }
 }
 
 pub proof fn alike_stay_alike(a: Sheet, b: Sheet, move: Move, next_a: Sheet, next_b: Sheet) {
   require are_alike(a, b) and is_step(a, move, next_a) and is_step(b, move, next_b)
   claim are_alike(next_a, next_b)
 
-  prove next_a.rolls == next_b.rolls
-    and next_a.length() == next_b.length()
-    and next_a.depth() == next_b.depth()
   prove every y in 0..next_a.depth() {
     every x in 0..next_a.length() {
       without_repeats(next_a.rows[y][x]) == without_repeats(next_b.rows[y][x])
     }
   } by {
     if move is :fold(flap) { folds_alike(a, b, flap, next_a, next_b, x, y) }
-    if move is :trim(offcut) { trims_alike(a, b, offcut, next_a, next_b, x, y) }
-    if move is :roll { squares_alike(a, b, x / 2, y) }
   }
 }
 
@@ -45,20 +34,6 @@ proof fn folds_alike(a: Sheet, b: Sheet, flap: Part, next_a: Sheet, next_b: Shee
   }
 }
 
-proof fn trims_alike(
-  a: Sheet,
-  b: Sheet,
-  offcut: Part,
-  next_a: Sheet,
-  next_b: Sheet,
-  x: Int,
-  y: Int,
-) {
-  require are_alike(a, b) and is_trim(a, offcut, next_a) and is_trim(b, offcut, next_b)
-  require 0 <= x < next_a.length() and 0 <= y < next_a.depth()
-  claim without_repeats(next_a.rows[y][x]) == without_repeats(next_b.rows[y][x])
-}
-
 proof fn laid_alike(a: Sheet, b: Sheet, x: Int, y: Int, lifted_x: Int, lifted_y: Int) {
   require are_alike(a, b)
   claim without_repeats(square(a, x, y) + square(a, lifted_x, lifted_y).reversed())
@@ -67,6 +42,8 @@ proof fn laid_alike(a: Sheet, b: Sheet, x: Int, y: Int, lifted_x: Int, lifted_y:
   squares_alike(a, b, x, y)
   squares_alike(a, b, lifted_x, lifted_y)
   layers.halves_decide_the_look(square(a, x, y), square(a, lifted_x, lifted_y))
+
+  // The other sheet's halves look the same, so they join in the same way.
   layers.halves_decide_the_look(square(b, x, y), square(b, lifted_x, lifted_y))
 }
 

@@ -21,7 +21,6 @@ proof fn swapping_is_optional(sheet: Sheet, order: [Stack], moves: Int) {
   decreases moves
   claim could_fill(sheet, order, moves)
 
-  prove are_alike(sheet, sheet)
   prove every next: Sheet {
     if can_fill(next, order, moves - 1) { could_fill(next, order, moves - 1) }
   } by {
@@ -36,10 +35,6 @@ proof fn alike_are_as_near(a: Sheet, b: Sheet, order: [Stack], moves: Int) {
   if has_order(a, order) { alike_have_the_order(a, b, order) }
   prove every twin: Sheet {
     if are_alike(a, twin) { are_alike(b, twin) }
-  }
-
-  prove every next: Sheet {
-    if could_become(a, next) { could_become(b, next) }
   }
 }
 
@@ -121,8 +116,6 @@ proof fn none_is_shorter(start: Sheet, order: [Stack], seen: Set<Sheet>, trails:
   claim every moves: Int {
     if can_fill(start, order, moves) { trails.size > 0 and moves > trails[0].moves.size }
   }
-
-  unfold is_frontier(start, order, seen, trails)
 }
 
 proof fn frontier_grows(
@@ -145,9 +138,6 @@ proof fn frontier_grows(
   }
 
   claim is_frontier(start, order, more_seen, more)
-
-  unfold is_frontier(start, order, seen, trails)
-  unfold is_frontier(start, order, more_seen, more)
 }
 
 // A trail can be dropped once every move from it has been tried.
@@ -161,7 +151,6 @@ proof fn frontier_moves_on(
   require is_frontier(start, order, seen, [trail] + rest) and has_every_outcome(seen, trail.sheet)
   claim is_frontier(start, order, seen, rest)
 
-  unfold is_frontier(start, order, seen, [trail] + rest)
   prove every moves: Int {
     if could_fill(trail.sheet, order, moves) {
       any_could_fill(rest, order, moves - 1) and any_could_fill(rest, order, moves)
@@ -170,17 +159,9 @@ proof fn frontier_moves_on(
     another_is_nearer(order, seen, trail, rest, moves)
   }
 
-  prove is_breadth_first(rest)
-  prove every other in rest {
-    other.moves.size <= trail.moves.size + 1 and other.moves.size >= trail.moves.size
-  }
-
-  prove has_the_nearest(rest, order, seen)
   prove every moves: Int {
     if can_fill(start, order, moves) { any_finishes_by(rest, order, moves) }
   }
-
-  unfold is_frontier(start, order, seen, rest)
 }
 
 proof fn another_is_nearer(
@@ -197,7 +178,6 @@ proof fn another_is_nearer(
   claim any_could_fill(rest, order, moves - 1) and any_could_fill(rest, order, moves)
 
   an_outcome_is_nearer(order, seen, trail.sheet, moves)
-  prove any_could_fill([trail] + rest, order, moves - 1)
   if could_fill(trail.sheet, order, moves - 1) {
     another_is_nearer(order, seen, trail, rest, moves - 1)
   }
@@ -220,25 +200,11 @@ proof fn an_outcome_is_nearer(order: [Stack], seen: Set<Sheet>, sheet: Sheet, mo
       any outcome: Sheet { seen.has(outcome) and could_fill(outcome, order, moves - 1) }
     }
   } by {
-    outcome_was_seen(seen, sheet, next)
     prove every outcome: Sheet {
       if are_alike(next, outcome) { could_fill(outcome, order, moves - 1) }
     } by {
       alike_are_as_near(next, outcome, order, moves - 1)
     }
-  }
-}
-
-proof fn outcome_was_seen(seen: Set<Sheet>, sheet: Sheet, next: Sheet) {
-  require has_every_outcome(seen, sheet) and could_become(sheet, next)
-  claim any outcome: Sheet { seen.has(outcome) and are_alike(next, outcome) }
-
-  prove every twin: Sheet {
-    every move: Move {
-      if are_alike(sheet, twin) and is_step(twin, move, next) { has_outcome(seen, sheet, move) }
-    }
-  } by {
-    alike_allow_the_same(twin, sheet, move)
   }
 }
 

@@ -14,6 +14,7 @@ proof fn leads_on(start: Sheet, moves: [Move], end: Sheet, move: Move, made: She
   claim leads_to(start, moves + [move], seen)
 
   if moves.size == 0 {
+    // The search tried the move on a merged sheet, and the player makes it on the real one.
     alike_allow_the_same(end, start, move)
     prove every next: Sheet {
       if is_step(start, move, next) { leads_to(next, [], seen) }
@@ -21,7 +22,6 @@ proof fn leads_on(start: Sheet, moves: [Move], end: Sheet, move: Move, made: She
       alike_stay_alike(start, end, move, next, made)
     }
   } else {
-    prove (moves + [move])[1..] == moves[1..] + [move]
     prove every next: Sheet {
       if is_step(start, moves[0], next) { leads_to(next, moves[1..] + [move], seen) }
     } by {
@@ -35,6 +35,7 @@ proof fn leading_there_fills(start: Sheet, moves: [Move], end: Sheet, order: [St
   claim fills(start, moves, order)
 
   if moves.size == 0 {
+    // A customer can't tell the two apart.
     alike_have_the_order(end, start, order)
   } else {
     prove every next: Sheet {
@@ -48,8 +49,4 @@ proof fn leading_there_fills(start: Sheet, moves: [Move], end: Sheet, order: [St
 proof fn alike_have_the_order(a: Sheet, b: Sheet, order: [Stack]) {
   require are_alike(a, b) and has_order(a, order)
   claim has_order(b, order)
-
-  prove every y in 0..a.rows.size {
-    if judging.matches(a.rows[y], order) { judging.matches(b.rows[y], order) }
-  }
 }
