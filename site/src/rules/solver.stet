@@ -55,6 +55,7 @@ pub fn solve(
   max_moves: Int,
   patience: Int = Int.max_value(),
 ) -> List<Move>? {
+  claim if has_order(start, order) { result == [] }
   claim if result is some(moves) {
     fills(start, moves, order) and moves.size <= max(0, max_moves)
   }

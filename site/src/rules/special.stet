@@ -4,7 +4,7 @@ import time { Date }
 import ./layers { Layer, Row, Stack, row_of }
 import ./menu { Order }
 import ./sheet { Sheet }
-import ./solver
+import ./solver { can_fill }
 
 const par = 4
 const id_prefix = "special-"
@@ -17,7 +17,15 @@ const shapes: List<Text> = ["Twist", "Parcel", "Pillow", "Strudel", "Danish", "L
 
 pub fn id_for(day: Date) -> Text { "{id_prefix}{day}" }
 
-pub fn with_id(id: Str) -> Order? { for_day(try Date.parse(try id.strip_prefix(id_prefix))) }
+pub fn with_id(id: Str) -> Order? {
+  // Every special can be filled in par, and in no fewer moves.
+  claim if result is some(order) {
+    can_fill(order.sheet, order.slice, order.par)
+      and not can_fill(order.sheet, order.slice, order.par - 1)
+  }
+
+  for_day(try Date.parse(try id.strip_prefix(id_prefix)))
+}
 
 // Plays at random until that makes a slice that looks good, and can't be made in fewer moves.
 fn for_day(day: Date) -> Order {
@@ -45,8 +53,14 @@ fn dotted_sheet(edit rng: Rng) -> Sheet {
 }
 
 fn random_slice(start: Sheet, edit rng: Rng) -> Row? {
+  claim if result is some(slice) { can_fill(start, slice, par) }
+
   var current = start
-  for _ in 0..par {
+  for made in 0..par {
+    invariant every slice: Row {
+      if can_fill(current, slice, par - made) { can_fill(start, slice, par) }
+    }
+
     move = try rng.choice(solver.legal_moves(current))
     current = current.after(move) catch _ { panic("a legal move was refused") }
   }
