@@ -1,3 +1,6 @@
+import ./plain { pastry_of }
+import ./spelling { spell_row, spell_rows }
+
 test "following the hints fills each order in par" {
   set_time_limit(120s)
   order = each(menu.orders)
@@ -9,4 +12,31 @@ test "following the hints fills each order in par" {
   }
 
   expect hint_for(current, order) == :bake
+}
+
+// No claim says when a hint gives up. These orders are small enough not to try its patience.
+test "after any two moves, a hint gives up only if the plain version finds no way either" {
+  set_time_limit(120s)
+  order = each(menu.orders.filter(it => it.id == "baton" or it.id == "kiss"))
+  for first in solver.legal_moves(order.sheet) {
+    begun = order.sheet.after(first)
+    for second in solver.legal_moves(begun) {
+      current = begun.after(second)
+      pastry = plain.Pastry { ..pastry_of(spell_rows(current.rows)), rolls: current.rolls }
+      expect moves_left(hint_for(current, order))
+        == pastry.fewest_moves(spell_row(order.slice), order.par + 2)
+    }
+  }
+}
+
+test "a hint looks two moves further ahead than par" {
+  claw = menu.orders.first_where(it => it.id == "bear-claw") else panic("no such order")
+  expect moves_left(hint_for(claw.sheet, Order { ..claw, par: 2 })) == 4
+  expect hint_for(claw.sheet, Order { ..claw, par: 1 }) == :go_back
+}
+
+table moves_left(hint: Hint) -> Int? {
+  :make(_, remaining) => remaining
+  :bake               => 0
+  :go_back            => none
 }

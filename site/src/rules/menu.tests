@@ -1,4 +1,6 @@
+import ./plain { pastry_of }
 import ./solver
+import ./spelling { spell_row, spell_rows }
 
 test "each order can be filled in par, and in no fewer moves" {
   set_time_limit(120s)
@@ -9,6 +11,13 @@ test "each order can be filled in par, and in no fewer moves" {
   var sheet = order.sheet
   for move in moves { sheet = sheet.after(move) }
   expect solver.is_solved(sheet, order.slice)
+}
+
+test "the plain version of the game agrees with each par" {
+  set_time_limit(120s)
+  order = each(orders)
+  start = pastry_of(spell_rows(order.sheet.rows))
+  expect start.fewest_moves(spell_row(order.slice), order.par) == order.par
 }
 
 test "no two orders share an id" {
