@@ -1,6 +1,9 @@
 // Fold the Perfect Pastry: a puzzle of folding, rolling and trimming.
 import router
 import widgets/tooltips
+import ./rules/attempt { Attempt }
+import ./rules/scores { Scores }
+import ./rules/solver { has_order }
 import ./state/baker
 import ./state/game
 import ./state/keys
@@ -10,6 +13,16 @@ import ./views/bench { Bench }
 import ./views/inside { Inside }
 import ./views/masthead { Masthead }
 import ./views/order_card { OrderCard }
+
+// A score is saved only for a pastry that has just been cut and has its order inside. It goes
+// under that order's id, with the moves that made it.
+claim before shop.note_served(id, moves) {
+  any Attempt.cut(baked) returned _ {
+    has_order(baked.sheet, baked.order.slice) and id == baked.order.id and moves == baked.moves
+  }
+}
+
+claim never uses Scores.record except [shop.note_served]
 
 task follow_address {
   restart on shop.requested_id

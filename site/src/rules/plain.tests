@@ -37,7 +37,8 @@ pub fn Pastry.choices(self) -> List<Choice> {
   made = choices_from("back", "row", @rows)
     + choices_from("front", "row", @rows.reversed()).map(it => (it.0, it.1.reversed()))
     + choices_from("left", "column", columns).map(it => (it.0, transposed(it.1)))
-    + choices_from("right", "column", columns.reversed()).map(it => (it.0, transposed(it.1.reversed())))
+    + choices_from("right", "column", columns.reversed())
+      .map(it => (it.0, transposed(it.1.reversed())))
 
   var choices = made.map(((label, rows)) => Choice { label, makes: Pastry { rows, rolls: @rolls } })
   is_covered = @rows.all(row => row.all(stack => stack.ends_with("d")))

@@ -1,29 +1,27 @@
 // The order in hand, and what has been done to its sheet.
 import extra/undo
+import ../rules/attempt { Attempt }
 import ../rules/menu { Order }
-import ../rules/sheet { Move, Sheet }
+import ../rules/sheet { Move }
 import ./shop
 
-data Attempt { sheet: Sheet, moves: Size = 0 }
-
-pub var order = shop.requested_order()
-var attempt = Attempt { sheet: @order.sheet }
+pub var attempt = Attempt(shop.requested_order())
 var history = undo.History<Attempt>.new()
 
+pub live order = @attempt.order
 pub live sheet = @attempt.sheet
 pub live moves = @attempt.moves
 pub live can_undo = @history.can_undo()
 pub live can_redo = @history.can_redo()
 
 pub fn begin(next: Order) {
-  @order = next
-  @attempt = Attempt { sheet: next.sheet }
+  @attempt = Attempt(next)
   @history.clear()
 }
 
 // A move that's refused fails, and isn't counted.
 pub fn play(move: Move) {
-  next = Attempt { sheet: @attempt.sheet.after(move), moves: @attempt.moves + 1 }
+  next = @attempt.after(move)
   @history.record(@attempt)
   @attempt = next
 }
@@ -35,5 +33,5 @@ pub fn redo_move() { @history.redo(edit @attempt) }
 pub fn start_over() {
   if @attempt.moves == 0 { return }
   @history.record(@attempt)
-  @attempt = Attempt { sheet: @order.sheet }
+  @attempt = Attempt(@order)
 }

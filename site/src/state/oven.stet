@@ -1,30 +1,21 @@
 // Baking the sheet, and serving a slice of it.
-import ../rules/judging { Verdict }
-import ../rules/layers { Row }
+import ../rules/attempt { Serving }
 import ./baker
 import ./game
 import ./shop
 import ./sound
 import ./timeline { Timeline }
 
-pub data Serving { row: Int, slice: Row, verdict: Verdict, moves: Size }
-
 // This is none while the player is at the bench.
 pub var serving: Serving? = none
 pub var progress = 0.0
 
-pub live is_ready = cut().verdict == :perfect
-
-fn cut() -> Serving {
-  row = judging.best_row(game.sheet, game.order.slice)
-  slice = game.sheet.rows[row]
-  Serving { row, slice, verdict: judging.judge(slice, game.order.slice), moves: game.moves }
-}
+pub live is_ready = game.attempt.cut().verdict == :perfect
 
 pub fn bake() {
   if @serving is not none { return }
   baker.tidy()
-  served = cut()
+  served = game.attempt.cut()
   if served.verdict == :perfect { shop.note_served(game.order.id, served.moves) }
   @serving = served
   watch()

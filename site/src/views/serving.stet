@@ -1,9 +1,10 @@
 // What takes the bench's place while a pastry bakes, and once it's cut.
 import router
+import ../rules/attempt { Serving }
 import ../rules/judging { Verdict }
 import ../state/baker
 import ../state/game
-import ../state/oven { Serving }
+import ../state/oven
 import ../state/shop
 import ./baked_pastry { BakedPastry }
 import ./stars { Stars }
