@@ -17,6 +17,16 @@ test "an order can be filled from the keyboard" {
   expect tab.is_visible("The perfect pastry!") and tab.is_focused("Next order")
 }
 
+test "keys choose each tool, and ask for a hint" {
+  tab = open_muted("/?order=baton")
+  tab.press_in("Roll", "t")
+  expect tab.attribute("Trim", "aria-pressed") == "true"
+  tab.press("f")
+  expect tab.attribute("Fold", "aria-pressed") == "true"
+  tab.press("h")
+  expect tab.texts(css(".advice")) == ["Fold over the back row. You can finish in 2 moves."]
+}
+
 test "the keys leave the sheet alone while it bakes, or while the help is open" {
   tab = open_muted("/?order=baton")
   helpers.play(tab, ["Fold over the back row", each("Bake", "How to play")])

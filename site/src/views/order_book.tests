@@ -1,4 +1,4 @@
-import test_tabs { BrowserTab, css, open_tab }
+import test_tabs { BrowserTab, css, open_blank_tab, open_tab }
 import ../helpers { bake, diagram, inside, moves, open_muted, play }
 
 with test_tabs
@@ -55,6 +55,22 @@ test "two tabs both keep their scores" {
   expect first.texts(css(".total")) == ["★ 6/45"] and second.texts(css(".total")) == ["★ 6/45"]
 }
 
+test "of two tabs that serve one order, the better score is kept, whichever bakes last" {
+  (quick, slow) = (open_muted("/"), open_muted("/"))
+  play(quick, ["Fold over the right 3 columns"])
+  play(slow, ["Fold over the front row", "Trim", "Trim off the right 3 columns"])
+  for tab in each([quick, slow], [slow, quick]) { bake(tab) }
+  expect slow.stored(:local, "scores") == `{"best":{"turnover":1}}`
+}
+
+test "a save keeps the scores of another tab that this one hasn't heard from yet" {
+  tab = open_muted("/")
+  play(tab, ["Fold over the right 3 columns"])
+  tab.store(:local, "scores", `{"best":{"opera":6}}`, is_heard: false)
+  bake(tab)
+  expect tab.stored(:local, "scores") == `{"best":{"opera":6,"turnover":1}}`
+}
+
 test "a strange address, or scores that can't be read, still give a game" {
   tab = open_muted("/")
   tab.store(:local, "scores", `{"best":{"turnover":-4}}`)
@@ -72,6 +88,16 @@ test "today's special can be served, and its address gives a friend the same one
   for _ in 0..4 { play(tab, ["Hint", css(".hinted")]) }
   bake(tab)
   expect tab.is_visible("Served in 4 moves. Par is 4.")
+}
+
+// A test's clock starts on 2027-03-01, at 09:00 UTC.
+test "today's special goes by the player's own calendar" {
+  (zone, day) = each(("Europe/Paris", "2027-03-01"), ("Pacific/Honolulu", "2027-02-28"))
+  tab = open_blank_tab()
+  tab.set_time_zone(zone)
+  tab.visit("/")
+  tab.click("Today's special")
+  expect tab.address().ends_with("?order=special-{day}")
 }
 
 // The page draws it up in JavaScript, where special.tests runs native code.
@@ -104,4 +130,6 @@ test "the last order ends the book, and can be tried again" {
   expect tab.texts(css(".total")) == ["★ 17/45"]
   tab.click("Try again")
   expect inside(tab) == helpers.first_sheet and moves(tab) == "0 moves"
+  tab.visit("/")
+  expect order_name(tab) == "Three-Way Turnover"
 }
