@@ -16,7 +16,7 @@ import ./views/order_card { OrderCard }
 
 // A score is saved only for a pastry that has just been cut and has its order inside. It goes
 // under that order's id, with the moves that made it.
-claim before shop.note_served(id, moves) {
+claim before Scores.record(_, id, moves) {
   any Attempt.cut(baked) returned _ {
     has_order(baked.sheet, baked.order.slice) and id == baked.order.id and moves == baked.moves
   }

@@ -17,9 +17,11 @@ table Puzzle | number: Int | letters: Str        | slice: Str {
 type Step =
   | move(pick: u8)
   | roll
+  | dawdle
   | follow_hints
   | undo
   | redo
+  | rewind
   | start_over
   | bake
   | reload
@@ -59,6 +61,7 @@ fn take_step(tab: BrowserTab, edit model: Model, step: Step) {
       }
     }
     :roll => make(tab, edit model, "Roll")
+    :dawdle => dawdle(tab, edit model)
     :follow_hints => follow_hints(tab, edit model)
     :undo => if model.at > 0 {
       tab.click("Undo")
@@ -67,6 +70,10 @@ fn take_step(tab: BrowserTab, edit model: Model, step: Step) {
     :redo => if model.at + 1 < model.positions.size {
       tab.click("Redo")
       model.at += 1
+    }
+    :rewind => while model.at > 0 {
+      take_step(tab, edit model, :undo)
+      expect_same(tab, model)
     }
     :start_over => if model.now().moves > 0 {
       tab.click("Start over")
@@ -90,6 +97,18 @@ fn make(tab: BrowserTab, edit model: Model, label: Str) {
   tab.click(if label.starts_with("Trim") { "Trim" } else { "Fold" })
   tab.click(label)
   model.make(label)
+}
+
+// Takes the long way round, which earns a poor score for a later one to improve on.
+fn dawdle(tab: BrowserTab, edit model: Model) {
+  for _ in 0..3 {
+    ways = model.now().pastry.choices().filter_map(choice => {
+      (try choice.makes.fewest_moves(model.puzzle.slice, 3), choice.label)
+    })
+
+    (_, longest) = ways.max() else return
+    make(tab, edit model, longest)
+  }
 }
 
 // Finishes the order and bakes it, if there's still a short way.
@@ -140,9 +159,11 @@ fn expect_same(tab: BrowserTab, model: Model) {
 // Steps that wipe the history are rare, so that it has time to grow.
 fn random_step(edit rng: Rng) -> Step {
   match rng.below(30) {
-    0..=7 => :move(u8(rng.below(256)))
-    8..=9 => :roll
-    10..=15 => :undo
+    0..=5 => :move(u8(rng.below(256)))
+    6..=7 => :roll
+    8..=11 => :dawdle
+    12..=14 => :undo
+    15 => :rewind
     16..=19 => :redo
     20..=21 => :start_over
     22..=25 => :follow_hints
