@@ -21,19 +21,33 @@ Par is the fewest moves possible, and earns three stars. Up to two more moves ea
 
 These are **proved**, for every sheet, by the claims in site/src/rules.
 
-- A fold puts each lifted stack, upside down, on the square that mirrors it across the line. The sheet has as many layers of each kind afterward as before. Any inner line can be folded, from either side.
-- Rolling stretches every stack across two squares. It's refused while any filling lies on top, and otherwise only at the two limits below.
-- A trim leaves exactly the squares on the other side of its line, as they were.
+- A fold puts each lifted stack, upside down, on the square that mirrors it across the line. The sheet has as many layers of each kind afterward as before.
+- A trim leaves exactly the squares on the other side of its line, as they were. Any inner line can be folded or trimmed along, from either side.
+- Rolling stretches every stack across two squares. It's refused while any filling lies on top, and otherwise only at the two limits. The reason that comes with a refusal is true.
+- No sheet is longer than 12 squares, or has been rolled more than 3 times. Each roll counts as one, and a fold or a trim leaves that count alone.
 - A slice is accepted exactly when it has the order's stacks, read from one end or the other. Touching layers of one kind count as one, and every other layer counts.
-- If any slice matches the order, the row that's picked for the knife is one that does.
-- Three stars are given exactly when the moves are within par, and recording a score never makes a best score worse.
+- A stack gets a tick exactly when it's as ordered, going by a face with the fewest crosses. "2 wrong" is the number of those crosses, and "3 too long" or "1 too short" is the difference in length.
+- If any slice matches the order, the knife goes through one that does, and the pastry is accepted. Otherwise it isn't.
+- The count of moves is always that of a legal way from the order's first sheet to the one on the bench. Each move adds one.
+- A hinted move begins a shortest way to fill the order, and the hint has that way's length. A hint says to bake exactly when a slice matches.
+- Each day's special can be filled in par, and in no fewer moves.
+- Par or better earns three stars, up to two more moves earn two, and any more earn one. Recording a score keeps the better of the old and the new, and changes no other order's.
 
-These are **only tested**.
+One more is proved of the whole page, in site/src/app.stet. It assumes Stet's experimental model of how pages run.
 
-- Each order in the book can be filled in par and in no fewer moves, and the hints lead there. The same is tested of the specials' par, on generated dates.
-- Counting the moves and the rolls, undo, and saving the scores.
+- A score is recorded only for a pastry that has its order inside, under that order's id, and with that pastry's count of moves.
+
+**Where the proofs stop.** They're about the answers that the rules give, and not about what's drawn or what the browser stores. Working out a move's sheet is proved never to panic. That the rest never panics, and that the search and the drawing up of a special come to an end, is only tested. Both of those check at run time that no move of theirs is refused.
+
+These are **only tested** too.
+
+- Each order in the book can be filled in par and in no fewer moves. All fifteen go through the proved search, and through a plain version of the game that shares no code with it (rules/plain.tests).
+- When a hint gives up. Tests follow the hints from the start of every order, and compare them with the plain version after any two moves on two small ones.
+- An address keeps its puzzle. The book, every special of 2027 and a few other dates are held to fixed values.
+- Which sheet Undo, Redo and Start over bring back, and that a score that's earned is saved and added to the total. Eight random sessions of 50 steps compare the page with a model after every step (state/game.tests), and other tests save from two tabs.
+- Which row is cut when none matches, and which order comes next.
 - That each button, drag and key makes the move that it names, and that an interrupted drag makes none.
-- Everything that's drawn. Tests read back the diagrams, the stacks on the bench and the baked faces, and check that each animation ends where the rules put the layers.
+- Everything that's drawn or put into words. Tests read back the diagrams, their ticks and crosses, the stacks on the bench and the baked faces, and check that each animation ends where the rules put the layers.
 
 The sounds are played in a test, but nobody has listened to them.
 
@@ -44,6 +58,8 @@ The sounds are played in a test, but nobody has listened to them.
 - A flap may be longer than what it covers. The rest lands on the bench, upside down.
 - The bench is 12 squares long, and dough can be rolled 3 times. Without a limit, the layers could double for ever.
 - A wrong pastry can be baked. It earns nothing, and goes back to the bench as it was.
+- Undo goes back up to 1,000 steps, and can take back Start over.
+- A special's score is saved, but only the book's orders count toward the total of stars.
 - A hint gives up after looking at about 20,000 sheets, or two moves further ahead than par. It then suggests Undo, though a longer way may exist.
 
 ## The code
@@ -51,6 +67,7 @@ The sounds are played in a test, but nobody has listened to them.
 | In site/src | Holds |
 |-|-|
 | rules/ | The game, as plain functions and their claims |
+| rules/proofs/ | The lemmas that show that the search's way works, and is the shortest |
 | scene/ | The geometry of the pictures and of dragging, also as plain functions |
 | state/ | The page's vars, and what changes them |
 | views/ | The HTML and SVG, with their style sheets |
