@@ -39,15 +39,8 @@ proof fn laid_alike(a: Sheet, b: Sheet, x: Int, y: Int, lifted_x: Int, lifted_y:
   claim without_repeats(square(a, x, y) + square(a, lifted_x, lifted_y).reversed())
     == without_repeats(square(b, x, y) + square(b, lifted_x, lifted_y).reversed())
 
-  squares_alike(a, b, x, y)
-  squares_alike(a, b, lifted_x, lifted_y)
   layers.halves_decide_the_look(square(a, x, y), square(a, lifted_x, lifted_y))
 
   // The other sheet's halves look the same, so they join in the same way.
   layers.halves_decide_the_look(square(b, x, y), square(b, lifted_x, lifted_y))
-}
-
-proof fn squares_alike(a: Sheet, b: Sheet, x: Int, y: Int) {
-  require are_alike(a, b)
-  claim without_repeats(square(a, x, y)) == without_repeats(square(b, x, y))
 }
