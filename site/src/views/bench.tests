@@ -116,6 +116,17 @@ test "a double click rolls only once" {
   expect moves(tab) == "2 moves" and tab.count(css(".rolling-pin")) == 0
 }
 
+test "a double click rolls only once with reduced motion too" {
+  set_time_limit(120s)
+  tab = open_muted("/")
+  tab.set_reduced_motion(true)
+  play(tab, ["Fold over the right 3 columns"])
+  tab.click("Roll")
+  wait(150ms)
+  tab.click("Roll")
+  expect moves(tab) == "2 moves"
+}
+
 test "Undo in the middle of a fold puts the sheet straight back" {
   tab = open_muted("/")
   tab.click("Fold over the back row")
