@@ -57,6 +57,19 @@ pub fn play(move: Move) {
   animate(Motion { before, move, after: game.sheet, reach })
 }
 
+// The Roll button stays where it is, so it hears both halves of a double click or a double tap.
+pub fn press_roll() {
+  if allow_for_double_click.running { return }
+  play(:roll)
+  allow_for_double_click()
+}
+
+action allow_for_double_click() {
+  restart if running
+
+  await sleep(500ms)
+}
+
 table sound_of(move: Move) -> Sound {
   :fold(_) => :fold
   :trim(_) => :trim
@@ -102,6 +115,7 @@ pub fn start_over() {
 
 // Forgets whatever was about the sheet as it stood.
 pub fn tidy() {
+  allow_for_double_click.stop()
   animate.stop()
   @playing = none
   hand.let_go()

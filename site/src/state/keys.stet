@@ -23,6 +23,7 @@ pub fn press(event: KeyEvent) {
   if oven.serving is not none { return }
   if event.key == "Escape" { hand.let_go() }
   shortcut = @listener.press(event, commands) else return
+  if event.repeat and shortcut is not :undo | :redo { return }
   match shortcut {
     :fold => baker.choose(:fold)
     :trim => baker.choose(:trim)

@@ -17,7 +17,7 @@ pub view Toolbar() {
     <button
       class.hinted={baker.hinted_move == :roll}
       class.blocked={game.sheet.roll_refusal() is not none}
-      on.click={baker.play(:roll)}
+      on.click={baker.press_roll()}
     >
       <Icon name={icons.move_horizontal}/>"Roll"
     </button>
