@@ -127,6 +127,14 @@ test "a double click rolls only once with reduced motion too" {
   expect moves(tab) == "2 moves"
 }
 
+test "Roll works while a fold is still landing" {
+  tab = open_muted("/?order=baton")
+  tab.click("Fold over the back row")
+  wait(650ms)
+  tab.click("Roll")
+  expect inside(tab) == "dcd dcd dad dad dcd dcd" and moves(tab) == "2 moves"
+}
+
 test "Undo in the middle of a fold puts the sheet straight back" {
   tab = open_muted("/")
   tab.click("Fold over the back row")
