@@ -5,8 +5,8 @@ pub const first_sheet = "db dc da d d d / db dc da d d d / db dc da d d d"
 
 // The simulated browser has no Web Audio, so a test that makes a sound runs in Chromium, which is
 // far slower.
-pub fn open_muted(address: Str) -> BrowserTab {
-  tab = open_tab(address)
+pub fn open_muted(address: Str, browser: Str = "tab") -> BrowserTab {
+  tab = open_tab(address, browser: browser)
   tab.store(:local, "muted", "true")
   tab
 }

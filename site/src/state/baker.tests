@@ -1,18 +1,20 @@
 // What a press does mustn't depend on what's being animated.
-import test_tabs { BrowserTab, wait }
+import test_tabs { BrowserTab, css, wait }
 import ../helpers { inside, moves, open_muted }
+import ./keys
 
 with test_tabs
 
-table Control | tool: Str | label: Str                  | makes: Str {
-  fold        | "Fold"    | "Fold over the left column" | "dadcd dcd"
-  trim        | "Trim"    | "Trim off the left column"  | "dad dcd"
-  roll        | "Fold"    | "Roll"                      | "dcd dcd dad dad dcd dcd"
+// `midway` is a time at which the move is still being animated.
+table Control | tool: Str | label: Str                  | midway: Duration | makes: Str {
+  fold        | "Fold"    | "Fold over the left column" | 600ms            | "dadcd dcd"
+  trim        | "Trim"    | "Trim off the left column"  | 300ms            | "dad dcd"
+  roll        | "Fold"    | "Roll"                      | 600ms            | "dcd dcd dad dad dcd dcd"
 }
 
 // The sheet is then "dcd dad dcd", on which each of those moves could be made twice.
-fn open_covered(tool: Str) -> BrowserTab {
-  tab = open_muted("/?order=baton")
+fn open_covered(tool: Str, browser: Str = "tab") -> BrowserTab {
+  tab = open_muted("/?order=baton", browser: browser)
   helpers.play(tab, ["Fold over the back row", tool])
   tab
 }
@@ -71,4 +73,35 @@ test "Undo and Redo go on for as long as their keys are held" {
   tab.key_down("shift")
   perform(tab, :hold("z"), "Roll")
   expect moves(tab) == "3 moves"
+}
+
+type Press = button(Text) | key(Text)
+
+// All that shows once the dust has settled, if `press` comes this long after a move.
+fn outcome(first: Control, delay: Duration, press: Press) -> Text {
+  tab = open_covered(first.tool, browser: "after {delay}")
+  tab.click(first.label)
+  wait(delay)
+  expect tab.is_visible(css(".handle")) == (delay > first.midway)
+  match press {
+    :button(label) => tab.click(label)
+    :key(key) => tab.press(key)
+  }
+
+  if tab.is_visible("Skip") { tab.press("enter") }
+  wait(1300ms)
+  screen = tab.screen()
+  tab.close()
+  screen
+}
+
+test "every button and key does the same during a move's animation as after it" {
+  set_time_limit(120s)
+  first = each(Control.all)
+  buttons = ["Fold", "Trim", "Roll", "Bake", "Hint", "Undo", "Start over"]
+  press = each(
+    buttons.map(it => Press.button(it))
+      + keys.commands.map(it => Press.key(it.keys.replace("mod", "ctrl")))
+  )
+  expect outcome(first, first.midway, press) == outcome(first, 1300ms, press)
 }
