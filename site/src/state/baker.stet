@@ -43,7 +43,6 @@ pub fn choose(chosen: Tool) {
 }
 
 pub fn play(move: Move) {
-  if @is_busy { return }
   reach = if @motion is some(begun) and begun.move == move { begun.reach } else { 0.0 }
   before = game.sheet
   tidy()
