@@ -31,6 +31,13 @@ test "the best score is kept, even if the page is left while the pastry bakes" {
   expect tab.count(css(".orders .earned")) == 3
 }
 
+test "a half-made pastry is still there after a look at today's special" {
+  tab = open_muted("/?order=opera")
+  play(tab, ["Fold over the back row", "Roll", "Today's special"])
+  tab.back()
+  expect inside(tab) == "dcd dcd dbd dbd dad dad" and moves(tab) == "2 moves"
+}
+
 test "a wrong pastry earns nothing" {
   tab = open_muted("/")
   bake(tab)
