@@ -30,7 +30,14 @@ type Step =
 data Position { pastry: Pastry, moves: Int = 0 }
 
 // `positions` has all that Undo and Redo can reach, and `at` is the one on the bench.
-data Model { puzzle: Puzzle, positions: List<Position>, at: Int = 0, best: Map<Text, Size> = Map() }
+// `set_aside` has the positions that led to each pastry that was left.
+data Model {
+  puzzle: Puzzle,
+  positions: List<Position>,
+  at: Int = 0,
+  best: Map<Text, Size> = Map(),
+  set_aside: Map<Puzzle, List<Position>> = Map(),
+}
 
 fn first_position(puzzle: Puzzle) -> Position { Position { pastry: pastry_of(puzzle.letters) } }
 
@@ -50,7 +57,12 @@ fn Model.make(edit self, label: Str) {
   @go_to(Position { pastry: choice.makes, moves: @now().moves + 1 })
 }
 
-fn Model.begin(edit self, puzzle: Puzzle) { self = Model { ..Model(puzzle), best: @best } }
+fn Model.begin(edit self, puzzle: Puzzle) {
+  @set_aside[@puzzle] = @positions[@at - @now().moves..=@at].list()
+  @puzzle = puzzle
+  @positions = @set_aside.get(puzzle) else [first_position(puzzle)]
+  @at = @positions.size - 1
+}
 
 fn take_step(tab: BrowserTab, edit model: Model, step: Step) {
   match step {
@@ -156,7 +168,7 @@ fn expect_same(tab: BrowserTab, model: Model) {
   expect tab.texts(css(".total")) == ["★ {model.best.values().sum(it => stars_for(it))}/45"]
 }
 
-// Steps that wipe the history are rare, so that it has time to grow.
+// Steps that shorten the history are rare, so that it has time to grow.
 fn random_step(edit rng: Rng) -> Step {
   match rng.below(30) {
     0..=5 => :move(u8(rng.below(256)))
@@ -185,4 +197,24 @@ test "the page agrees with a plain model through a long session" {
     take_step(tab, edit model, random_step(edit rng))
     expect_same(tab, model)
   }
+}
+
+test "however a pastry came about, and however it's left, it's there to come back to" {
+  set_time_limit(120s)
+  tab = open_muted("/?order=baton")
+  var model = Model(:baton)
+  last: List<Step> = each(
+    [],
+    [:undo],
+    [:undo, :redo],
+    [:undo, :move(0)],
+    [:start_over],
+    [:start_over, :undo],
+    [:bake],
+  )
+  leave: List<Step> = each([:reload], [:open(:kiss), :move(1), :open(:baton)])
+  first: List<Step> = [:move(1), :move(5)]
+  for step in first + last + leave { take_step(tab, edit model, step) }
+  expect_same(tab, model)
+  take_step(tab, edit model, :rewind)
 }
