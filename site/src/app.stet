@@ -18,7 +18,7 @@ import ./views/order_card { OrderCard }
 // under that order's id, with the moves that made it.
 claim before Scores.record(_, id, moves) {
   any Attempt.cut(baked) returned _ {
-    has_order(baked.sheet, baked.order.slice) and id == baked.order.id and moves == baked.moves
+    has_order(baked.sheet, baked.order.slice) and id == baked.order.id and moves == baked.moves.size
   }
 }
 

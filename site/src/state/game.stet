@@ -10,7 +10,7 @@ var history = undo.History<Attempt>.new()
 
 pub live order = @attempt.order
 pub live sheet = @attempt.sheet
-pub live moves = @attempt.moves
+pub live moves = @attempt.moves.size
 pub live can_undo = @history.can_undo()
 pub live can_redo = @history.can_redo()
 
@@ -31,7 +31,7 @@ pub fn redo_move() { @history.redo(edit @attempt) }
 
 // Starting over is a step like any other, so that a slip of the finger can be undone.
 pub fn start_over() {
-  if @attempt.moves == 0 { return }
+  if @moves == 0 { return }
   @history.record(@attempt)
   @attempt = Attempt(@order)
 }
