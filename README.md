@@ -15,7 +15,7 @@ There are fifteen orders in the book, and a new special each day. It's written i
 - **Roll** to make every stack twice as long.
 - **Bake** when a slice under "Inside your pastry" is just right.
 
-Par is the fewest moves possible, and earns three stars. Up to two more moves earn two, and any more earn one. Undo and hints are free. Best scores are kept in the browser, but a half-made pastry isn't. Each order has an address that you can send to a friend, and the **?** button lists the keys.
+Par is the fewest moves possible, and earns three stars. Up to two more moves earn two, and any more earn one. Undo and hints are free. Best scores are kept in the browser, and so is each order's half-made pastry. Each order has an address that you can send to a friend, and the **?** button lists the keys.
 
 ## The rules
 
@@ -59,6 +59,7 @@ The sounds are played in a test, but nobody has listened to them.
 - The bench is 12 squares long, and dough can be rolled 3 times. Without a limit, the layers could double for ever.
 - A wrong pastry can be baked. It earns nothing, and goes back to the bench as it was.
 - Undo goes back up to 1,000 steps, and can take back Start over.
+- A pastry is kept until it's served. When you come back to it, Undo can take back each of its moves, but Redo and anything before a Start over have gone. If two tabs work on one order, the later change is the one that's kept.
 - A special's score is saved, but only the book's orders count toward the total of stars.
 - A hint gives up after looking at about 20,000 sheets, or two moves further ahead than par. It then suggests Undo, though a longer way may exist.
 

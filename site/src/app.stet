@@ -31,7 +31,7 @@ task follow_address {
   if order.id != game.order.id {
     oven.leave()
     baker.choose(:fold)
-    game.begin(order)
+    game.take_up(order)
   }
 
   // Once the address names the order, Back and Reload return to it.

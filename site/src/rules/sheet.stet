@@ -1,4 +1,5 @@
 // The sheet of pastry on the bench, and what a baker can do to it.
+import json { Json }
 import ./layers { Layer, Row, Stack, without_repeats }
 import ./stacking { amount_in_row, amount_in_rows, lay_row, lay_rows, row_at, stack_at }
 
@@ -20,6 +21,10 @@ pub table Side | is_lengthwise: Bool {
 pub data Part { side: Side, line: Int }
 
 pub type Move = fold(Part) | trim(Part) | roll
+
+pub Side is Json
+pub Part is Json
+pub Move is Json
 
 pub type Refusal = no_such_line | filling_exposed | too_long | too_thin
 

@@ -16,7 +16,11 @@ pub fn bake() {
   if @serving is not none { return }
   baker.tidy()
   served = game.attempt.cut()
-  if served.verdict == :perfect { shop.note_served(game.order.id, served.moves) }
+  if served.verdict == :perfect {
+    shop.note_served(game.order.id, served.moves)
+    shop.forget_draft(game.attempt)
+  }
+
   @serving = served
   watch()
 }

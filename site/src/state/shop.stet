@@ -1,8 +1,10 @@
-// The saved scores, and which order the page's address asks for.
+// The saved scores and half-made pastries, and which order the page's address asks for.
 import locale
 import router
 import storage
 import time
+import ../rules/attempt { Attempt }
+import ../rules/drafts { Drafts }
 import ../rules/menu { Order }
 import ../rules/scores { Scores }
 import ../rules/special
@@ -11,6 +13,12 @@ live saved = storage.slot("scores", Scores {})
 pub live record = @saved.value
 
 pub fn note_served(id: Text, moves: Size) { @saved.change(it => it.record(id, moves)) }
+
+live saved_drafts = storage.slot("drafts", Drafts())
+pub live drafts = @saved_drafts.value
+
+pub fn keep_draft(attempt: Attempt) { @saved_drafts.change(it => it.keep(attempt)) }
+pub fn forget_draft(served: Attempt) { @saved_drafts.change(it => it.forget(served)) }
 
 pub fn link_to(id: Str) -> Href { "?order={id}" }
 
