@@ -17,6 +17,7 @@ import zlib
 
 LAYERS = {"dough": "f7e6c1", "butter": "ffc91f", "chocolate": "552c19", "almond": "dd8462"}
 WALL = "f7ead6"
+WIDTH = 1280
 
 
 def screenshot(address, *flags):
@@ -26,7 +27,7 @@ def screenshot(address, *flags):
         picture = pathlib.Path(folder, "page.png")
         command = [
             chromium, "--headless", "--no-sandbox", f"--user-data-dir={folder}",
-            "--window-size=1280,800", "--force-color-profile=srgb", "--virtual-time-budget=5000",
+            f"--window-size={WIDTH},800", "--force-color-profile=srgb", "--virtual-time-budget=5000",
             f"--screenshot={picture}", *flags, address,
         ]
         subprocess.run(command, check=True, capture_output=True, timeout=120)
@@ -69,9 +70,13 @@ address = f"http://127.0.0.1:{server.server_port}/?order=quilt"
 usual, themed = screenshot(address), screenshot(address, "--force-high-contrast")
 assert themed.count(WALL) < usual.count(WALL) / 100, "the theme wasn't applied"
 
+# Slanted edges are smoothed a little differently under the theme, so this looks within them.
+nearby = [down * WIDTH + across for down in (-1, 0, 1) for across in (-1, 0, 1)]
 faults = []
 for layer, color in LAYERS.items():
-    before, after = usual.count(color), themed.count(color)
-    if not 0 < before <= after:
-        faults.append(f"{layer}: {after} of {before} pixels are left")
+    painted = {at for at, pixel in enumerate(usual) if pixel == color}
+    inner = [at for at in painted if all(at + step in painted for step in nearby)]
+    left = sum(themed[at] == color for at in inner)
+    if not 0 < left == len(inner):
+        faults.append(f"{layer}: {left} of {len(inner)} pixels are left")
 sys.exit("\n".join(faults) or None)

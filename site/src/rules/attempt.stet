@@ -6,7 +6,11 @@ import ./sheet { Move, Sheet, allows, is_step }
 import ./solver { can_fill, has_order }
 
 // Undo and Redo bring back whole Attempts, so they can't break this claim either.
-pub type Attempt { pub readonly order: Order, pub readonly sheet: Sheet, pub readonly moves: List<Move> }
+pub type Attempt {
+  pub readonly order: Order,
+  pub readonly sheet: Sheet,
+  pub readonly moves: List<Move>,
+}
   claim is_reached(@order.sheet, @sheet, @moves)
 
 // Exactly these moves, each allowed in its turn, make the sheet from the start.
@@ -26,7 +30,9 @@ pub fn Attempt.new(order: Order) -> Attempt {
 pub fn Attempt.after(self, move: Move) -> Attempt {
   claim succeeds == allows(@sheet, move)
   claim if succeeds {
-    result.order == @order and is_step(@sheet, move, result.sheet) and result.moves == @moves + [move]
+    result.order == @order
+      and is_step(@sheet, move, result.sheet)
+      and result.moves == @moves + [move]
   }
 
   Attempt { order: @order, sheet: @sheet.after(move), moves: @moves + [move] }

@@ -22,6 +22,7 @@
   box-shadow: 0 0 0 1.5px #a5c6c9;
   color: var(--paper);
   font-size: max(0.7rem, 2.2cqw);
+  forced-color-adjust: none;
   transition: background 0.15s, scale 0.15s;
 }
 

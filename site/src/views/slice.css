@@ -12,6 +12,9 @@
 
 .layer { height: var(--layer-height, 0.9rem) }
 
+/* A high-contrast theme would otherwise remove these backgrounds. */
+.layer, .swatch { forced-color-adjust: none }
+
 /* Each filling has a texture as well as a color, for those who can't tell the colors apart. */
 .dough { background: var(--dough) }
 .butter { background: linear-gradient(#ffe27a 35%, var(--butter) 35%) }

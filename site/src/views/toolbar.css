@@ -23,7 +23,7 @@
 .toolbar button:hover { filter: brightness(1.06); translate: 0 -1px }
 .toolbar button[aria-pressed="true"] { background: #1e434b; color: var(--paper) }
 .toolbar button.blocked { background: #e3c9a3; color: var(--faded-ink) }
-.toolbar button.hinted { background: var(--butter) }
+.toolbar button.hinted { background: var(--butter); forced-color-adjust: none }
 .toolbar button.ready { background: var(--berry); color: var(--paper); animation: beckon 1.4s 3 }
 .toolbar button:focus-visible { outline: 3px solid var(--ink); outline-offset: 2px }
 
