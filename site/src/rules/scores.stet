@@ -3,8 +3,11 @@ import json { Json }
 import ./judging
 import ./menu { Order }
 
-pub data Scores { best: Map<Text, Size> = Map() }
+// Other files can't write `best`, so they can't go around `record` and the claims about it.
+pub type Scores { pub readonly best: Map<Text, Size> = Map() }
 pub Scores is Json
+
+pub fn Scores.new() -> Scores { Scores {} }
 
 pub fn Scores.record(edit self, id: Str, moves: Size) {
   claim @best.get(id) == min(moves, (old @best).get(id) else moves)

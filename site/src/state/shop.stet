@@ -9,7 +9,7 @@ import ../rules/menu { Order }
 import ../rules/scores { Scores }
 import ../rules/special
 
-live saved = storage.slot("scores", Scores {})
+live saved = storage.slot("scores", Scores())
 pub live record = @saved.value
 
 pub fn note_served(id: Text, moves: Size) { @saved.change(it => it.record(id, moves)) }
