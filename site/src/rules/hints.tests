@@ -1,5 +1,7 @@
+import time { Date }
 import ./plain { pastry_of }
 import ./spelling { spell_row, spell_rows }
+import ./special
 
 test "following the hints fills each order in par" {
   set_time_limit(120s)
@@ -12,6 +14,13 @@ test "following the hints fills each order in par" {
   }
 
   expect hint_for(current, order) == :bake
+}
+
+// To give up here would be to suggest Undo with nothing to undo.
+test "any day's special has a hint from its start" (day: Date) {
+  set_time_limit(120s)
+  order = special.with_id(special.id_for(day)) else panic("there's no special")
+  expect moves_left(hint_for(order.sheet, order)) == order.par
 }
 
 // No claim says when a hint gives up. These orders are small enough not to try its patience.
