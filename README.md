@@ -6,7 +6,13 @@ There are fifteen orders in the book, and a new special each day. It's written i
 
     stet run --watch                  # serves the page, and prints its address
     stet prove --thorough
-    stet test --thorough --scripts    # some tests need Chromium
+    stet test --thorough --scripts    # needs Chromium and Python
+
+## Questions for the owner
+
+1. **Should a slice from back to front count?** Only rows do, though the page says "any one slice". In Chocolate Kiss, fold over the right 2 columns and trim off a row. One column is then just what was ordered, but the pastry is "1 too long". Allowing columns would change no par in the book, but might change a special's.
+2. **Should a hint search for longer?** It can suggest Undo while two stars are still possible. In Patchwork Quilt, fold over the left 3 columns: five more moves would do it, but the hint gives up. Its search can already hold the page up for most of a second, so a longer one would have to run in the background.
+3. **Should a special's best score be shown?** It's saved, but nothing displays it.
 
 ## How to play
 
@@ -28,7 +34,8 @@ These are **proved**, for every sheet, by the claims in site/src/rules.
 - A slice is accepted exactly when it has the order's stacks, read from one end or the other. Touching layers of one kind count as one, and every other layer counts.
 - A stack gets a tick exactly when it's as ordered, going by a face with the fewest crosses. "2 wrong" is the number of those crosses, and "3 too long" or "1 too short" is the difference in length.
 - If any slice matches the order, the knife goes through one that does, and the pastry is accepted. Otherwise it isn't.
-- The count of moves is always that of a legal way from the order's first sheet to the one on the bench. Each move adds one.
+- The moves that are counted are always a legal way from the order's first sheet to the one on the bench, whatever was in storage. Each move adds one.
+- Keeping a half-made pastry records exactly its moves. Neither that nor clearing it changes another order's.
 - A hinted move begins a shortest way to fill the order, and the hint has that way's length. A hint says to bake exactly when a slice matches.
 - Each day's special can be filled in par, and in no fewer moves.
 - Par or better earns three stars, up to two more moves earn two, and any more earn one. Recording a score keeps the better of the old and the new, and changes no other order's.
@@ -42,12 +49,12 @@ One more is proved of the whole page, in site/src/app.stet. It assumes Stet's ex
 These are **only tested** too.
 
 - Each order in the book can be filled in par and in no fewer moves. All fifteen go through the proved search, and through a plain version of the game that shares no code with it (rules/plain.tests).
-- When a hint gives up. Tests follow the hints from the start of every order, and compare them with the plain version after any two moves on two small ones.
+- When a hint gives up. Tests follow the hints from the start of every order in the book, ask for one at the start of random specials, and compare them with the plain version after any two moves on two small ones.
 - An address keeps its puzzle. The book, every special of 2027 and a few other dates are held to fixed values.
-- Which sheet Undo, Redo and Start over bring back, and that a score that's earned is saved and added to the total. Eight random sessions of 50 steps compare the page with a model after every step (state/game.tests), and other tests save from two tabs.
+- Which sheet Undo, Redo and Start over bring back, that a half-made pastry is saved and comes back, and that a score that's earned is saved, kept and added to the total. Eight random sessions of 50 steps compare the page with a model after every step (state/game.tests), and other tests save from two tabs.
 - Which row is cut when none matches, and which order comes next.
-- That each button, drag and key makes the move that it names, and that an interrupted drag makes none.
-- Everything that's drawn or put into words. Tests read back the diagrams, their ticks and crosses, the stacks on the bench and the baked faces, and check that each animation ends where the rules put the layers.
+- That each button, drag and key makes the move that it names, and that an interrupted drag makes none. A double click or a held key makes one move, and a button or a shortcut does the same during a move's animation as after it.
+- Everything that's drawn or put into words. Tests read back the diagrams, their ticks and crosses, the stacks on the bench and the baked faces, and check that each animation ends where the rules put the layers. A script checks that a high-contrast theme hides no layer (site/test/high_contrast.py).
 
 The sounds are played in a test, but nobody has listened to them.
 
@@ -58,6 +65,7 @@ The sounds are played in a test, but nobody has listened to them.
 - A flap may be longer than what it covers. The rest lands on the bench, upside down.
 - The bench is 12 squares long, and dough can be rolled 3 times. Without a limit, the layers could double for ever.
 - A wrong pastry can be baked. It earns nothing, and goes back to the bench as it was.
+- A second press of the Roll button within half a second is taken for a double click. Of the shortcuts, only Undo and Redo repeat while they're held.
 - Undo goes back up to 1,000 steps, and can take back Start over.
 - A pastry is kept until it's served. When you come back to it, Undo can take back each of its moves, but Redo and anything before a Start over have gone. If two tabs work on one order, the later change is the one that's kept.
 - A special's score is saved, but only the book's orders count toward the total of stars.
