@@ -8,18 +8,12 @@ There are fifteen orders in the book, and a new special each day. It's written i
     stet prove --thorough
     stet test --thorough --scripts    # needs Chromium and Python
 
-## Questions for the owner
-
-1. **Should a slice from back to front count?** Only rows do, though the page says "any one slice". In Chocolate Kiss, fold over the right 2 columns and trim off a row. One column is then just what was ordered, but the pastry is "1 too long". Allowing columns would change no par in the book, but might change a special's.
-2. **Should a hint search for longer?** It can suggest Undo while two stars are still possible. In Patchwork Quilt, fold over the left 3 columns: five more moves would do it, but the hint gives up. Its search can already hold the page up for most of a second, so a longer one would have to run in the background.
-3. **Should a special's best score be shown?** It's saved, but nothing displays it.
-
 ## How to play
 
 - **Fold** by dragging one side of the sheet over the other, or by pressing an arrow beside a line.
 - **Trim** by choosing the knife and pulling a part away, or by pressing its arrow.
 - **Roll** to make every stack twice as long.
-- **Bake** when a slice under "Inside your pastry" is just right.
+- **Bake** when a slice under "Inside your pastry" is just right. A slice is one lettered row, from left to right.
 
 Par is the fewest moves possible, and earns three stars. Up to two more moves earn two, and any more earn one. Undo and hints are free. Best scores are kept in the browser, and so is each order's half-made pastry. Each order has an address that you can send to a friend, and the **?** button lists the keys.
 
@@ -60,7 +54,7 @@ The sounds are played in a test, but nobody has listened to them.
 
 ## Where the brief was silent
 
-- A slice is one whole row, from left to right, and rolling stretches the sheet in that direction.
+- A slice is one whole row, from left to right, and rolling stretches the sheet in that direction. A cut from back to front doesn't count, even if a column matches the order. "How to play" says so, and the usual advice and the label on "Inside your pastry" give the way of the cut.
 - A cut has two faces that mirror each other, so either may match the order. Upside down doesn't count.
 - A flap may be longer than what it covers. The rest lands on the bench, upside down.
 - The bench is 12 squares long, and dough can be rolled 3 times. Without a limit, the layers could double for ever.
@@ -68,8 +62,10 @@ The sounds are played in a test, but nobody has listened to them.
 - A second press of the Roll button within half a second is taken for a double click. Of the shortcuts, only Undo and Redo repeat while they're held.
 - Undo goes back up to 1,000 steps, and can take back Start over.
 - A pastry is kept until it's served. When you come back to it, Undo can take back each of its moves, but Redo and anything before a Start over have gone. If two tabs work on one order, the later change is the one that's kept.
-- A special's score is saved, but only the book's orders count toward the total of stars.
-- A hint gives up after looking at about 20,000 sheets, or two moves further ahead than par. It then suggests Undo, though a longer way may exist.
+- Once an order has been served, its card shows the stars and the moves of its best score, as well as par. That goes for the book's orders and for a special of any date, but only the book's count toward the total of stars. The card changes as soon as the pastry goes into the oven, which is when its score is saved.
+- A hint gives up after looking at about 20,000 sheets, or two moves further ahead than par. It then suggests Undo, though a longer way may exist, since going back can bring three stars within reach again.
+- Under a high-contrast theme, the layers keep their colors, and a hinted arrow or Roll is still lit.
+- One entry that's damaged by hand makes all the saved scores unreadable, and the page goes on as if there were none. The same goes for half-made pastries. The page never writes such an entry. At the next save, the unread text is copied within the browser's local storage, from `scores` to `scores.unread`, or from `drafts` to `drafts.unread`.
 
 ## The code
 
