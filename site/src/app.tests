@@ -44,3 +44,13 @@ test "nothing that's pressed at random breaks the page" {
   tab.set_frame_rate(4)
   tab.run_random_steps(60)
 }
+
+test "the page says that a slice is a row, from left to right" {
+  tab = open_tab(each("/?order=bow-tie", "/?order=special-2027-01-08"))
+  expect tab.texts(css(".advice"))
+    == ["Make one row, sliced from left to right, match the order card. Then bake it."]
+  expect tab.texts(css(".inside h2")) == ["Inside your pastry each row, left to right"]
+  tab.click("How to play")
+  expect tab.has_text(css("dialog"), "A slice is one lettered row, cut from left to right.")
+  expect tab.has_text(css("dialog"), "A cut from back to front doesn't count.")
+}

@@ -12,7 +12,7 @@ pub data Order {
   slice: Row,
   // The fewest moves in which it can be done.
   par: Size,
-  tip: Text = "Make any one slice match the order card, and then bake it.",
+  tip: Text = "Make one row, sliced from left to right, match the order card. Then bake it.",
 }
 
 pub const orders: List<Order> = [

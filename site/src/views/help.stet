@@ -10,7 +10,8 @@ import ./slice { SliceDiagram }
 pub view Help(on.close) {
   <Panel title="How to play" on.close={on.close()}>
     <p>
-      "Work the sheet until any one slice through it shows exactly the layers on the order card."
+      "Work the sheet until a slice through it shows exactly the layers on the order card. "
+      "A slice is one lettered row, cut from left to right. A cut from back to front doesn't count."
     </p>
     <Rule name="Fold" before="db dc d" after="dcbd d">
       "Drag one side over the other, or press an arrow beside a line. The layers that you lift land upside down."

@@ -16,7 +16,7 @@ fn summary(verdict: Verdict) -> Text {
 
 pub view Inside(sheet: Sheet, order: [Stack]) {
   <section class="inside" aria-labelledby="inside-title">
-    <h2 id="inside-title">"Inside your pastry " <small>"back to front"</small></h2>
+    <h2 id="inside-title">"Inside your pastry " <small>"each row, left to right"</small></h2>
     <ol>
       for y, row in sheet.rows key y {
         verdict = judging.judge(row, order)

@@ -34,6 +34,14 @@ test "a wrong pastry is sent back, and the sheet is as it was left" {
   expect inside(tab) == "dbd dcd dad d d d / db dc da d d d"
 }
 
+test "a column that matches the order doesn't count" {
+  tab = open_muted("/?order=kiss")
+  play(tab, ["Fold over the right 2 columns", "Trim", "Trim off the back row"])
+  expect inside(tab) == "d dacd" and helpers.diagram(tab, ".order-card") == "dacd"
+  bake(tab)
+  expect tab.is_visible("The slice is 1 square too long.")
+}
+
 test "the cut faces show what was baked, the right way up and mirrored" {
   set_time_limit(120s)
   tab = open_muted("/")
