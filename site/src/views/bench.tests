@@ -171,6 +171,14 @@ test "a hint says to go back once the filling has been thrown away" {
   expect tab.has_text(css(".advice"), "Undo a move")
 }
 
+// Five more moves would earn two stars, but Undo brings three back within reach.
+test "a hint says to go back when the only way on is a long search away" {
+  set_time_limit(120s)
+  tab = open_muted("/?order=quilt")
+  play(tab, ["Fold over the left 3 columns", "Hint"])
+  expect tab.has_text(css(".advice"), "Undo a move") and tab.count(css(".hinted")) == 0
+}
+
 test "the hardest order can be played through by its hints" {
   set_time_limit(120s)
   tab = open_muted("/?order=opera")
