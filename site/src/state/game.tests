@@ -2,7 +2,7 @@
 import json
 import random { Rng }
 import test_tabs { BrowserTab, css }
-import ../helpers { bake, inside, open_muted }
+import ../helpers { bake, best_on_card, inside, open_muted }
 import ../rules/plain { Pastry, pastry_of }
 import ../rules/scores { Scores }
 
@@ -148,6 +148,7 @@ fn serve(tab: BrowserTab, edit model: Model) {
   expect tab.is_visible("Served in {made} moves. Par is 2.")
   expect tab.count(css(".receipt .earned")) == stars_for(made)
   model.best[id] = min(made, model.best.get(id) else made)
+  expect best_on_card(tab) == model.card()
   tab.click("Try again")
   model.go_to(first_position(model.puzzle))
 }
@@ -158,6 +159,11 @@ table stars_for(made: Int) -> Int {
   else  => 1
 }
 
+fn Model.card(self) -> Text {
+  best = @best.get(@puzzle.name) else return ""
+  "{"★".repeat(stars_for(best))}{"☆".repeat(3 - stars_for(best))} Best {best} moves"
+}
+
 fn expect_same(tab: BrowserTab, model: Model) {
   expect inside(tab) == model.now().pastry.inside()
   expect helpers.moves(tab) == model.now().moves.with_noun("move", "moves")
@@ -166,6 +172,7 @@ fn expect_same(tab: BrowserTab, model: Model) {
   expect tab.is_enabled("Start over") == (model.now().moves > 0)
   expect json.decode<Scores>(tab.stored(:local, "scores") else "\{}").best == model.best
   expect tab.texts(css(".total")) == ["★ {model.best.values().sum(it => stars_for(it))}/45"]
+  expect best_on_card(tab) == model.card()
 }
 
 // Steps that shorten the history are rare, so that it has time to grow.

@@ -59,4 +59,5 @@ test "an order can be served when nothing can be saved, and the player is told" 
   play(tab, ["Fold over the back row", "Roll"])
   bake(tab)
   expect tab.is_visible("The perfect pastry!") and tab.has_text(css("body"), "couldn't be saved")
+  expect helpers.best_on_card(tab) == "★★★ Best 2 moves"
 }

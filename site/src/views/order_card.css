@@ -34,6 +34,17 @@ h2 { font-size: 1.55rem; line-height: 1 }
 }
 
 .par { color: var(--berry) }
+.title { display: flex; justify-content: space-between; align-items: center; gap: 0.5rem }
+
+.best {
+  display: flex;
+  flex: none;
+  align-items: center;
+  gap: 0.25rem;
+  font-size: 0.75rem;
+  color: var(--faded-ink);
+}
+
 .wish { font: italic 1rem / 1.25 var(--font-heading); color: var(--faded-ink) }
 
 @media (max-width: 52rem) {

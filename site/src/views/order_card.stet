@@ -1,5 +1,7 @@
 import ../rules/menu { Order }
+import ../state/shop
 import ./slice { Legend, SliceDiagram }
+import ./stars { Stars }
 
 pub view OrderCard(order: Order) {
   <section class="order-card" aria-label="Order card">
@@ -7,7 +9,18 @@ pub view OrderCard(order: Order) {
       <span class="customer">"For {order.customer}"</span>
       <span class="par">"Par {order.par}"</span>
     </p>
-    <h2>{order.name}</h2>
+    <div class="title">
+      <h2>{order.name}</h2>
+      if shop.record.best.get(order.id) is some(best) {
+        <p class="best">
+          <Stars count={shop.record.stars(order)}/>
+          "Best {best}"
+          <span class="sr-only">
+            if best == 1 { " move" } else { " moves" }
+          </span>
+        </p>
+      }
+    </div>
     <p class="wish">"“{order.wish}”"</p>
     <SliceDiagram stacks={order.slice}/>
     <Legend/>

@@ -39,7 +39,7 @@ test "a column that matches the order doesn't count" {
   play(tab, ["Fold over the right 2 columns", "Trim", "Trim off the back row"])
   expect inside(tab) == "d dacd" and helpers.diagram(tab, ".order-card") == "dacd"
   bake(tab)
-  expect tab.is_visible("The slice is 1 square too long.")
+  expect tab.is_visible("The slice is 1 square too long.") and helpers.best_on_card(tab) == ""
 }
 
 test "the cut faces show what was baked, the right way up and mirrored" {
