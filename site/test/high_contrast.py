@@ -1,18 +1,20 @@
 #!/usr/bin/env python3
 """Checks that a high-contrast theme hides no layer, anywhere on the screen.
 
-Such a theme removes backgrounds. A page test can't turn one on, so this compares two screenshots.
+Such a theme removes backgrounds. A page test can't turn one on, so this compares screenshots.
 """
+import base64
 import functools
 import http.server
+import json
 import os
-import pathlib
 import shutil
 import struct
 import subprocess
 import sys
 import tempfile
 import threading
+import time
 import zlib
 
 LAYERS = {"dough": "f7e6c1", "butter": "ffc91f", "chocolate": "552c19", "almond": "dd8462"}
@@ -20,18 +22,72 @@ WALL = "f7ead6"
 WIDTH = 1280
 
 
-def screenshot(address, *flags):
-    names = [os.getenv("CHROME_PATH"), os.getenv("CHROME"), "chromium", "google-chrome"]
-    chromium = next(name for name in names if name and shutil.which(name))
-    with tempfile.TemporaryDirectory(ignore_cleanup_errors=True) as folder:
-        picture = pathlib.Path(folder, "page.png")
+class Tab:
+    """A Chromium with nothing saved, which is driven by the DevTools protocol."""
+
+    def __enter__(self):
+        names = [os.getenv("CHROME_PATH"), os.getenv("CHROME"), "chromium", "google-chrome"]
+        chromium = next(name for name in names if name and shutil.which(name))
+        self.profile = tempfile.TemporaryDirectory(ignore_cleanup_errors=True)
+
+        # Chromium reads commands from descriptor 3, and answers on 4.
         command = [
-            chromium, "--headless", "--no-sandbox", f"--user-data-dir={folder}",
-            f"--window-size={WIDTH},800", "--force-color-profile=srgb", "--virtual-time-budget=5000",
-            f"--screenshot={picture}", *flags, address,
+            "sh", "-c", 'exec "$@" 3<&0 4>&1 </dev/null >/dev/null 2>&1', "sh",
+            chromium, "--headless", "--no-sandbox", f"--user-data-dir={self.profile.name}",
+            "--force-color-profile=srgb", "--remote-debugging-pipe",
         ]
-        subprocess.run(command, check=True, capture_output=True, timeout=120)
-        return pixels_of(picture.read_bytes())
+        self.process = subprocess.Popen(command, stdin=subprocess.PIPE, stdout=subprocess.PIPE)
+        self.unread, self.session = b"", {}
+        target = self.ask("Target.createTarget", url="about:blank")
+        self.session = self.ask("Target.attachToTarget", flatten=True, **target)
+        self.ask(
+            "Emulation.setDeviceMetricsOverride",
+            width=WIDTH, height=800, deviceScaleFactor=1, mobile=False,
+        )
+        return self
+
+    def __exit__(self, *_):
+        # Chromium quits when its pipe is closed.
+        self.process.communicate(timeout=60)
+        self.profile.cleanup()
+
+    def ask(self, method, **params):
+        request = {"id": 1, "method": method, "params": params, **self.session}
+        self.process.stdin.write(json.dumps(request).encode() + b"\0")
+        self.process.stdin.flush()
+        while True:
+            while b"\0" not in self.unread:
+                self.unread += self.process.stdout.read1() or sys.exit("Chromium has stopped")
+            message, self.unread = self.unread.split(b"\0", 1)
+            reply = json.loads(message)
+            if "id" in reply:
+                assert "error" not in reply, reply
+                return reply["result"]
+
+    def run(self, script):
+        reply = self.ask("Runtime.evaluate", expression=script, returnByValue=True)
+        assert "exceptionDetails" not in reply, reply
+        return reply["result"].get("value")
+
+    def wait_for(self, condition):
+        deadline = time.monotonic() + 60
+        while not self.run(f"Boolean({condition})"):
+            assert time.monotonic() < deadline, f"gave up waiting for {condition}"
+            time.sleep(0.05)
+
+    def open(self, order, theme=None):
+        """`theme` is "light" or "dark" for a high-contrast one."""
+        features = {"forced-colors": "active", "prefers-color-scheme": theme} if theme else {}
+        self.ask(
+            "Emulation.setEmulatedMedia",
+            features=[{"name": name, "value": value} for name, value in features.items()],
+        )
+        self.ask("Page.navigate", url=f"http://127.0.0.1:{server.server_port}/?order={order}")
+
+    def screenshot(self):
+        # The arrows are drawn only while the sheet is at rest.
+        self.wait_for("document.querySelector('.handle') && !document.getAnimations().length")
+        return pixels_of(base64.b64decode(self.ask("Page.captureScreenshot")["data"]))
 
 
 def pixels_of(png):
@@ -62,21 +118,29 @@ def predict(filter_type, left, up, corner):
     return (0, left, up, (left + up) // 2)[filter_type]
 
 
+def screenshot_of(order, theme=None):
+    with Tab() as tab:
+        tab.open(order, theme)
+        return tab.screenshot()
+
+
+def hidden_layers(theme):
+    usual, themed = screenshot_of("quilt"), screenshot_of("quilt", theme)
+    assert themed.count(WALL) < usual.count(WALL) / 100, "the theme wasn't applied"
+
+    # Slanted edges are smoothed a little differently under the theme, so this looks within them.
+    nearby = [down * WIDTH + across for down in (-1, 0, 1) for across in (-1, 0, 1)]
+    for layer, color in LAYERS.items():
+        painted = {at for at, pixel in enumerate(usual) if pixel == color}
+        inner = [at for at in painted if all(at + step in painted for step in nearby)]
+        left = sum(themed[at] == color for at in inner)
+        if not 0 < left == len(inner):
+            yield f"{layer}: {left} of {len(inner)} pixels are left"
+
+
 handler = functools.partial(http.server.SimpleHTTPRequestHandler, directory=os.environ["SITE"])
 server = http.server.ThreadingHTTPServer(("127.0.0.1", 0), handler)
 threading.Thread(target=server.serve_forever, daemon=True).start()
 
-address = f"http://127.0.0.1:{server.server_port}/?order=quilt"
-usual, themed = screenshot(address), screenshot(address, "--force-high-contrast")
-assert themed.count(WALL) < usual.count(WALL) / 100, "the theme wasn't applied"
-
-# Slanted edges are smoothed a little differently under the theme, so this looks within them.
-nearby = [down * WIDTH + across for down in (-1, 0, 1) for across in (-1, 0, 1)]
-faults = []
-for layer, color in LAYERS.items():
-    painted = {at for at, pixel in enumerate(usual) if pixel == color}
-    inner = [at for at in painted if all(at + step in painted for step in nearby)]
-    left = sum(themed[at] == color for at in inner)
-    if not 0 < left == len(inner):
-        faults.append(f"{layer}: {left} of {len(inner)} pixels are left")
+faults = [f"{theme}: {fault}" for theme in ("light", "dark") for fault in hidden_layers(theme)]
 sys.exit("\n".join(faults) or None)
