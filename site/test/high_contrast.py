@@ -1,5 +1,5 @@
 #!/usr/bin/env python3
-"""Checks that a high-contrast theme hides no layer, anywhere on the screen.
+"""Checks that a high-contrast theme hides no layer, anywhere on the screen, and no hint's light.
 
 Such a theme removes backgrounds. A page test can't turn one on, so this compares screenshots.
 """
@@ -20,6 +20,11 @@ import zlib
 LAYERS = {"dough": "f7e6c1", "butter": "ffc91f", "chocolate": "552c19", "almond": "dd8462"}
 WALL = "f7ead6"
 WIDTH = 1280
+
+# Each button's name and its box, as JavaScript.
+BUTTONS = """[...document.querySelectorAll('button')].map(button => ({
+  name: button.ariaLabel ?? button.textContent, box: button.getBoundingClientRect().toJSON(), button
+}))"""
 
 
 class Tab:
@@ -84,10 +89,18 @@ class Tab:
         )
         self.ask("Page.navigate", url=f"http://127.0.0.1:{server.server_port}/?order={order}")
 
+    def press(self, name):
+        """This moves neither the pointer nor the focus, which would light a button too."""
+        self.run(f"{BUTTONS}.find(it => it.name == {json.dumps(name)}).button.click()")
+
+    def boxes(self):
+        return dict(self.run(f"{BUTTONS}.map(it => [it.name, it.box])"))
+
     def screenshot(self):
         # The arrows are drawn only while the sheet is at rest.
         self.wait_for("document.querySelector('.handle') && !document.getAnimations().length")
-        return pixels_of(base64.b64decode(self.ask("Page.captureScreenshot")["data"]))
+        picture = self.ask("Page.captureScreenshot", optimizeForSpeed=True)
+        return pixels_of(base64.b64decode(picture["data"]))
 
 
 def pixels_of(png):
@@ -138,9 +151,43 @@ def hidden_layers(theme):
             yield f"{layer}: {left} of {len(inner)} pixels are left"
 
 
+def stands_out(box, before, after):
+    """Whether a quarter of the box has changed to a very different color."""
+    inside = [
+        y * WIDTH + x
+        for y in range(round(box["top"]), round(box["bottom"]))
+        for x in range(round(box["left"]), round(box["right"]))
+    ]
+    return sum(distance(before[at], after[at]) >= 128 for at in inside) > len(inside) / 4
+
+
+def distance(color, other):
+    return max(abs(a - b) for a, b in zip(bytes.fromhex(color), bytes.fromhex(other)))
+
+
+def unlit_hints(theme):
+    with Tab() as tab:
+        tab.open("baton", theme)
+        for made, hinted in [("0 moves", "Fold over the back row"), ("1 move", "Roll")]:
+            tab.wait_for(f"document.querySelector('.moves')?.textContent == '{made}'")
+            before = tab.screenshot()
+            assert before.count(WALL) < len(before) / 100, "the theme wasn't applied"
+            tab.press("Hint")
+            tab.wait_for("document.querySelector('.hinted')")
+            after = tab.screenshot()
+            lit = [name for name, box in tab.boxes().items() if stands_out(box, before, after)]
+            if lit != [hinted]:
+                yield f"the hint should light just {hinted!r}, but it lights {lit}"
+            tab.press(hinted)
+
+
 handler = functools.partial(http.server.SimpleHTTPRequestHandler, directory=os.environ["SITE"])
 server = http.server.ThreadingHTTPServer(("127.0.0.1", 0), handler)
 threading.Thread(target=server.serve_forever, daemon=True).start()
 
-faults = [f"{theme}: {fault}" for theme in ("light", "dark") for fault in hidden_layers(theme)]
+faults = [
+    f"{theme}: {fault}"
+    for theme in ("light", "dark")
+    for fault in [*hidden_layers(theme), *unlit_hints(theme)]
+]
 sys.exit("\n".join(faults) or None)
