@@ -61,3 +61,25 @@ test "an order can be served when nothing can be saved, and the player is told" 
   expect tab.is_visible("The perfect pastry!") and tab.has_text(css("body"), "couldn't be saved")
   expect helpers.best_on_card(tab) == "★★★ Best 2 moves"
 }
+
+test "one damaged score hides them all, and their text is kept at the next save" {
+  damaged = `{"best":{"baton":4,"kiss":"two"}}`
+  tab = open_muted("/")
+  tab.store(:local, "scores", damaged)
+  tab.visit("/?order=baton")
+  expect helpers.best_on_card(tab) == "" and tab.stored(:local, "scores") == damaged
+  play(tab, ["Fold over the back row", "Roll"])
+  bake(tab)
+  expect tab.stored(:local, "scores.unread") == damaged
+  expect helpers.best_on_card(tab) == "★★★ Best 2 moves"
+}
+
+test "one damaged pastry hides them all, and their text is kept at the next save" {
+  damaged = `{"moves":{"baton":[{"fold":{"side":"back","line":1}}],"kiss":["knead"]}}`
+  tab = open_muted("/")
+  tab.store(:local, "drafts", damaged)
+  tab.visit("/?order=baton")
+  expect moves(tab) == "0 moves" and tab.stored(:local, "drafts") == damaged
+  play(tab, ["Fold over the front row"])
+  expect tab.stored(:local, "drafts.unread") == damaged
+}
