@@ -45,10 +45,11 @@ These are **only tested** too.
 - Each order in the book can be filled in par and in no fewer moves. All fifteen go through the proved search, and through a plain version of the game that shares no code with it (rules/plain.tests).
 - When a hint gives up. Tests follow the hints from the start of every order in the book, ask for one at the start of random specials, and compare them with the plain version after any two moves on two small ones.
 - An address keeps its puzzle. The book, every special of 2027 and a few other dates are held to fixed values.
-- Which sheet Undo, Redo and Start over bring back, that a half-made pastry is saved and comes back, and that a score that's earned is saved, kept and added to the total. Eight random sessions of 50 steps compare the page with a model after every step (state/game.tests), and other tests save from two tabs.
+- Which sheet Undo, Redo and Start over bring back, that a half-made pastry is saved and comes back, and that a score that's earned is saved, kept and added to the total. Eight random sessions of 50 steps compare the page with a model after every step (state/game.tests), and other tests save from two tabs, or over damaged text.
+- That an order card shows its own order's best score, and agrees with the book. The random sessions read the card too, and other tests cover specials, old scores and a phone's screen (views/order_card.tests).
 - Which row is cut when none matches, and which order comes next.
 - That each button, drag and key makes the move that it names, and that an interrupted drag makes none. A double click or a held key makes one move, and a button or a shortcut does the same during a move's animation as after it.
-- Everything that's drawn or put into words. Tests read back the diagrams, their ticks and crosses, the stacks on the bench and the baked faces, and check that each animation ends where the rules put the layers. A script checks that a high-contrast theme hides no layer (site/test/high_contrast.py).
+- Everything that's drawn or put into words. Tests read back the diagrams, their ticks and crosses, the stacks on the bench and the baked faces, and check that each animation ends where the rules put the layers. A script checks that a high-contrast theme, light or dark, hides no layer, and that a hint still lights its arrow or Roll (site/test/high_contrast.py).
 
 The sounds are played in a test, but nobody has listened to them.
 
