@@ -29,7 +29,8 @@ pub fn moves(tab: BrowserTab) -> Text { tab.texts(css(".moves")).join("") }
 
 // Reads back the order card's best score, in the form "★★☆ Best 5 moves", or "" if it has none.
 pub fn best_on_card(tab: BrowserTab) -> Text {
-  (stars, earned) = (tab.count(css(".order-card .stars svg")), tab.count(css(".order-card .earned")))
+  (stars, earned) =
+    (tab.count(css(".order-card .stars svg")), tab.count(css(".order-card .earned")))
   words = tab.texts(css(".order-card .best")).join("")
   "{"★".repeat(earned)}{"☆".repeat(stars - earned)} {words}".trim()
 }
