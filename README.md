@@ -66,7 +66,7 @@ The sounds are played in a test, but nobody has listened to them.
 - Once an order has been served, its card shows the stars and the moves of its best score, as well as par. That goes for the book's orders and for a special of any date, but only the book's count toward the total of stars. The card changes as soon as the pastry goes into the oven, which is when its score is saved.
 - A hint gives up after looking at about 20,000 sheets, or two moves further ahead than par. It then suggests Undo, though a longer way may exist, since going back can bring three stars within reach again.
 - Under a high-contrast theme, the layers keep their colors, and a hinted arrow or Roll is still lit.
-- One entry that's damaged by hand makes all the saved scores unreadable, and the page goes on as if there were none. The same goes for half-made pastries. The page never writes such an entry. At the next save, the unread text is copied within the browser's local storage, from `scores` to `scores.unread`, or from `drafts` to `drafts.unread`.
+- One entry that's damaged by hand makes all the saved scores unreadable, and the page then opens as if there were none. The same goes for half-made pastries. The page never writes such an entry. At the next save, the unread text is copied within the browser's local storage, from `scores` to `scores.unread`, or from `drafts` to `drafts.unread`. If that key is taken, a later text goes under `scores.unread.2` or `drafts.unread.2`, and so on.
 
 ## The code
 

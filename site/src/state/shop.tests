@@ -83,3 +83,15 @@ test "one damaged pastry hides them all, and their text is kept at the next save
   play(tab, ["Fold over the front row"])
   expect tab.stored(:local, "drafts.unread") == damaged
 }
+
+test "a second unread text is kept beside the first" {
+  key = each("scores", "drafts")
+  tab = open_muted("/")
+  tab.store(:local, "{key}.unread", "earlier damage")
+  tab.store(:local, key, "later damage")
+  tab.visit("/?order=baton")
+  play(tab, ["Fold over the back row", "Roll"])
+  bake(tab)
+  expect tab.stored(:local, "{key}.unread") == "earlier damage"
+  expect tab.stored(:local, "{key}.unread.2") == "later damage"
+}
