@@ -17,6 +17,21 @@ There are fifteen orders in the book, and a new special each day. It's written i
 
 Par is the fewest moves possible, and earns three stars. Up to two more moves earn two, and any more earn one. Undo and hints are free. Best scores are kept in the browser, and so is each order's half-made pastry. Each order has an address that you can send to a friend, and the **?** button lists the keys.
 
+## The test kitchen
+
+**Make an order** opens the kitchen, where you invent an order for a friend.
+
+- Lay out a first sheet, 2 to 5 squares long and 2 or 3 deep. Each square is plain dough, or has one filling on top.
+- Fold, trim and roll it, in up to five moves. There's no Hint or Bake. Changing the layout clears the moves, and the work survives a reload.
+- Choose a row that the first sheet doesn't already have, and give it a name of up to 30 characters. A blank one becomes "Home-Made Pastry".
+- You get the order's card and a link. Par is the fewest moves possible, and you're told if that's fewer than you made.
+
+The link holds the first sheet, the slice and the name, and never the moves or par. It keeps its puzzle for good. If the kitchen couldn't have made its order, the page says so and offers the book, and saves nothing.
+
+A home-made order is played like any other. Its hints never give up at the first sheet, or while you follow them from there. Two are the same puzzle if they have the same first sheet and the same slice, read from either end. They then share a best score and a half-made pastry, and otherwise nothing. None shares with the book or a special, or counts toward the total.
+
+The order book lists each puzzle that was made or opened in this browser, once, under its latest name, with the latest first. Removing one keeps its score, and its link still works.
+
 ## The rules
 
 These are **proved**, for every sheet, by the claims in site/src/rules.
@@ -59,6 +74,8 @@ The sounds are played in a test, but nobody has listened to them.
 - A cut has two faces that mirror each other, so either may match the order. Upside down doesn't count.
 - A flap may be longer than what it covers. The rest lands on the bench, upside down.
 - The bench is 12 squares long, and dough can be rolled 3 times. Without a limit, the layers could double for ever.
+- The bench shows how many rolls are left, even when there's no room for one. On a single square, the advice suggests only what can be done.
+- On a phone 390 px wide, every arrow is at least 24 px across, and none overlaps another.
 - A wrong pastry can be baked. It earns nothing, and goes back to the bench as it was.
 - A second press of the Roll button within half a second is taken for a double click. Of the shortcuts, only Undo and Redo repeat while they're held.
 - Undo goes back up to 1,000 steps, and can take back Start over.
