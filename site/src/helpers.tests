@@ -27,6 +27,9 @@ pub fn bake(tab: BrowserTab) {
 
 pub fn moves(tab: BrowserTab) -> Text { tab.texts(css(".moves")).join("") }
 
+pub fn rolls(tab: BrowserTab) -> Text { tab.texts(css(".rolls")).join("") }
+pub fn advice_of(tab: BrowserTab) -> Text { tab.texts(css(".advice")).join("") }
+
 // Reads back the order card's best score, in the form "★★☆ Best 5 moves", or "" if it has none.
 pub fn best_on_card(tab: BrowserTab) -> Text {
   (stars, earned) =

@@ -57,6 +57,11 @@ pub fn sheet_of(letters: Str) -> Sheet {
 pub fn Sheet.length(self) -> Int { @rows[0].size }
 pub fn Sheet.depth(self) -> Int { @rows.size }
 
+pub fn Sheet.is_one_square(self) -> Bool { @length() == 1 and @depth() == 1 }
+
+// There may be no room on the bench for them.
+pub fn Sheet.rolls_left(self) -> Int { max_rolls - @rolls }
+
 // The stack is empty for a square that's off the sheet.
 pub fn Sheet.at(self, x: Int, y: Int) -> Stack {
   row = @rows.get(y) else return []

@@ -167,6 +167,7 @@ fn Model.card(self) -> Text {
 fn expect_same(tab: BrowserTab, model: Model) {
   expect inside(tab) == model.now().pastry.inside()
   expect helpers.moves(tab) == model.now().moves.with_noun("move", "moves")
+  expect helpers.rolls(tab) == "{3 - model.now().pastry.rolls} of 3 rolls left"
   expect tab.is_enabled("Undo") == (model.at > 0)
   expect tab.is_enabled("Redo") == (model.at + 1 < model.positions.size)
   expect tab.is_enabled("Start over") == (model.now().moves > 0)

@@ -32,13 +32,14 @@ pub view Bench() {
 }
 
 fn advice() -> Text {
-  if baker.refusal is some(reason) { return words.explain(reason) }
+  if baker.refusal is some(reason) { return words.explain(game.sheet, reason) }
   if baker.motion is some(motion) { return words.move_name(motion.before, motion.move) }
   if baker.hint is some(hint) { return words.suggest(game.sheet, hint) }
   if oven.is_ready {
     return "That's just what was ordered. Into the oven with it!"
   }
 
+  if game.sheet.is_one_square() { return words.advise_on_one_square(game.sheet) }
   if baker.tool == :trim {
     return "Pull the spare part away, or press the arrow that points to it."
   }

@@ -1,5 +1,5 @@
 import test_tabs { BrowserTab, css, wait, role }
-import ../helpers { first_sheet, inside, moves, on_bench, open_muted, play }
+import ../helpers { advice_of, first_sheet, inside, moves, on_bench, open_muted, play, rolls }
 
 with test_tabs
 
@@ -82,6 +82,44 @@ test "a fourth roll would tear the dough, until one of the three is undone" {
   expect tab.has_text(css(".advice"), "only be rolled 3 times") and moves(tab) == "5 moves"
   play(tab, ["Undo", "Undo", "Roll"])
   expect tab.count(css(".refused")) == 0 and moves(tab) == "4 moves"
+}
+
+test "the bench counts the rolls that are left, even if it has no room for them" {
+  tab = open_muted("/")
+  play(tab, ["Roll", "Fold over the right 3 columns"])
+  expect rolls(tab) == "3 of 3 rolls left"
+  play(tab, ["Roll", "Roll", "Roll"])
+  expect rolls(tab) == "1 of 3 rolls left" and advice_of(tab).contains("no room")
+  play(tab, ["Undo"])
+  expect rolls(tab) == "2 of 3 rolls left"
+}
+
+test "on a single square with its filling exposed, the advice is only to go back" {
+  tab = open_muted("/")
+  play(tab, ["Trim", "Trim off the right 5 columns"])
+  expect advice_of(tab).starts_with("Pull the spare part away")
+  play(tab, ["Trim off the front 2 rows", each("Trim", "Fold")])
+  expect advice_of(tab) == "There's only one square left. Undo a move, or start over."
+  play(tab, ["Roll"])
+  expect advice_of(tab) == "That filling would stick to the pin. Undo a move, or start over."
+}
+
+test "on a single square, the advice is to roll only while a roll is left" {
+  tab = open_muted("/")
+  play(tab, ["Trim", "Trim off the left 5 columns", "Trim off the front 2 rows"])
+  for _ in 0..3 {
+    expect advice_of(tab) == "There's only one square left. Roll it out, or undo a move."
+    play(tab, ["Roll", "Trim off the left column"])
+  }
+
+  expect advice_of(tab) == "There's only one square left. Undo a move, or start over."
+}
+
+test "a single square that fills the order is still sent to the oven" {
+  tab = open_muted("/?order=kiss")
+  for _ in 0..2 { play(tab, ["Hint", css(".hinted")]) }
+  play(tab, ["Trim", "Trim off the back row"])
+  expect inside(tab) == "dacd" and advice_of(tab).ends_with("Into the oven with it!")
 }
 
 test "moves can be undone and redone, and so can starting over" {

@@ -39,7 +39,8 @@
   padding: 0.75rem 0.9rem 0 1.2rem;
 }
 
-.tally p { flex: 1; margin: 0; color: #d5e6e6; white-space: nowrap }
+.counts { flex: 1; line-height: 1.2 }
+.tally p { margin: 0; color: #d5e6e6; white-space: nowrap }
 .moves { font: 700 1.5rem var(--font-heading); color: var(--paper) }
 
 .tally button {

@@ -1,4 +1,5 @@
 import icons { Icon }
+import ../rules/sheet { max_rolls }
 import ../state/baker
 import ../state/game
 import ../state/oven
@@ -29,7 +30,10 @@ pub view Toolbar() {
 
 pub view Tally() {
   <div class="tally">
-    <p><b class="moves">{game.moves.with_noun("move", "moves")}</b>" · par {game.order.par}"</p>
+    <div class="counts">
+      <p><b class="moves">{game.moves.with_noun("move", "moves")}</b>" · par {game.order.par}"</p>
+      <p class="rolls">"{game.sheet.rolls_left()} of {max_rolls} rolls left"</p>
+    </div>
     <button on.click={baker.ask_for_hint()}><Icon name={icons.lightbulb}/>"Hint"</button>
     <button aria-label="Undo" data-tip="Undo" disabled={not game.can_undo} on.click={baker.undo()}>
       <Icon name={icons.undo_2}/>

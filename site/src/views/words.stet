@@ -18,13 +18,24 @@ fn part_name(sheet: Sheet, part: Part) -> Text {
   if count == 1 { "{part.side.name} {noun}" } else { "{part.side.name} {count} {noun}s" }
 }
 
-pub fn explain(refusal: Refusal) -> Text {
+pub fn explain(sheet: Sheet, refusal: Refusal) -> Text {
   match refusal {
     :no_such_line => "There's no line there."
+    :filling_exposed if sheet.is_one_square() =>
+      "That filling would stick to the pin. Undo a move, or start over."
     :filling_exposed =>
       "That filling would stick to the pin. Cover it or trim it off before you roll."
     :too_long => "There's no room to roll. The bench is only {bench_length} squares long."
     :too_thin => "The dough would tear. It can only be rolled {max_rolls} times."
+  }
+}
+
+// There's no line left to work along.
+pub fn advise_on_one_square(sheet: Sheet) -> Text {
+  if sheet.roll_refusal() is none {
+    "There's only one square left. Roll it out, or undo a move."
+  } else {
+    "There's only one square left. Undo a move, or start over."
   }
 }
 
