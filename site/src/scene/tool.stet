@@ -1,6 +1,6 @@
 // The two tools that work along a grid line, and where their handles go.
 import ../rules/sheet { Move, Part, Sheet }
-import ./camera { Point }
+import ./camera { Point, picture_width, toward_eye }
 import ./scene
 import ./space { Vector }
 
@@ -13,25 +13,29 @@ pub fn Tool.used_on(self, part: Part) -> Move {
   }
 }
 
-// Handles shrink when the lines are close together, so that they never overlap.
-pub fn handle_size(sheet: Sheet, part: Part) -> F64 {
-  spacing = if part.side.is_lengthwise { 1.0 } else { camera.toward_eye.z }
-  min(56.0, scene.camera_for(sheet).scale * spacing)
-}
+// This is a little over 24 px on a phone that's 390 px wide.
+pub const handle_size = 56.0
 
-// Each line has a pair of handles, beyond the front edge or the right edge.
+// The least distance from one handle's middle to the next.
+const pitch = handle_size + 1.0
+const margin = 10.0
+
+// Each line has a pair of handles, beyond the front edge or the right edge. When the lines are too
+// close together for them, the pairs fan out from the middle of that edge.
 pub fn handle_place(sheet: Sheet, part: Part) -> Point {
-  lens = scene.camera_for(sheet)
-  rank = if part.side is :left | :back { 0.5 } else { 1.5 }
-  distance = (10.0 + handle_size(sheet, part) * rank) / lens.scale
-  line = F64(part.line)
-  lens.project(
-    if part.side.is_lengthwise {
-      Vector { x: line, y: F64(sheet.depth()) + distance / camera.toward_eye.z }
-    } else {
-      Vector { x: F64(sheet.length()) + distance, y: line }
-    }
-  )
+  spacing = if part.side.is_lengthwise { 1.0 } else { toward_eye.z }
+  shortfall = max(0.0, pitch - scene.camera_for(sheet).scale * spacing)
+  aside = shortfall * (F64(part.line) - F64(sheet.span(part.side)) / 2.0)
+  out = pitch * if part.side is :left | :back { 0.5 } else { 1.5 }
+  end = line_end(sheet, part)
+  if not part.side.is_lengthwise {
+    return Point { x: min(end.x + margin, picture_width - 2.0 * pitch) + out, y: end.y + aside }
+  }
+
+  // A fan hangs straight down, and far enough from the sheet for its leaders to be followed.
+  slant = if shortfall > 0.0 { 0.0 } else { toward_eye.x / toward_eye.z }
+  down = margin + 4.0 * shortfall + out
+  Point { x: end.x + aside - slant * down, y: end.y + down }
 }
 
 // Where a line leaves the sheet, on its way to its handles.

@@ -245,3 +245,17 @@ test "a handle stands by the line that it folds along" {
   expect tab.bounding_box("Fold over the back row").y
     < tab.bounding_box("Fold over the front row").y
 }
+
+test "on a phone, each arrow of a 12-square sheet is 24 px across, and overlaps no other" {
+  set_time_limit(120s)
+  tab = open_muted("/")
+  tab.resize(390, 800)
+  play(tab, ["Fold over the right 3 columns", "Roll", "Roll", each("Fold", "Trim")])
+  (arrows, bench) = (tab.bounding_boxes(css(".handle")), tab.bounding_box(css(".bench")))
+  expect arrows.size == 26
+  for i, arrow in arrows {
+    expect arrow.width >= 24.0 and arrow.height >= 24.0
+    expect bench.x <= arrow.x and arrow.x + arrow.width <= bench.x + bench.width
+    expect not arrows[..i].any(other => other.overlaps(arrow))
+  }
+}

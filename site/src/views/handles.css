@@ -46,3 +46,8 @@
 .front .knob { transform: rotate(90deg) scaleX(-1) }
 
 .leader { stroke: #a5c6c9; stroke-width: 2 }
+
+/* On a phone, the knob and its ring fill the button. */
+@media (max-width: 30rem) {
+  .knob { inset: 2px; font-size: 0.8rem }
+}

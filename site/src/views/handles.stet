@@ -23,7 +23,7 @@ view Handle(sheet: Sheet, part: Part) {
     aria-label={words.move_name(sheet, @move)}
     style.left="{@place.x * 100.0 / picture_width}%"
     style.top="{@place.y * 100.0 / picture_height}%"
-    style.width="{handle_size(sheet, part) * 100.0 / picture_width}%"
+    style.width="{handle_size * 100.0 / picture_width}%"
     on.pointermove={if not event.touch { hand.consider(@move) }}
     on.pointerleave={hand.look_away()}
     on.focus={hand.consider(@move)}
@@ -39,8 +39,13 @@ view Handle(sheet: Sheet, part: Part) {
 // These go in the picture, and lead from each line to its handles.
 pub view Leaders(sheet: Sheet) {
   for i, part in sheet.parts() key i {
-    if part.side is :left | :back { continue }
-    (from, to) = (line_end(sheet, part), handle_place(sheet, part))
+    to = handle_place(sheet, part)
+    from = match part.side {
+      :left | :back => line_end(sheet, part)
+      :right => handle_place(sheet, Part { ..part, side: :left })
+      :front => handle_place(sheet, Part { ..part, side: :back })
+    }
+
     <line class="leader" x1={from.x} y1={from.y} x2={to.x} y2={to.y}/>
   }
 }
