@@ -1,0 +1,34 @@
+// How pastry is written in links and in storage, as in "db-d_d-dc" for a sheet of two rows. Links
+// and saved scores depend on this, so it mustn't change.
+import ./layers { Layer, Row, Stack }
+import ./layout { Layout }
+import ./sheet { Sheet }
+
+fn write_stack(stack: [Layer]) -> Text { stack.map(layer => "{layer.letter}").join("") }
+pub fn write_row(row: [Stack]) -> Text { row.map(stack => write_stack(stack)).join("-") }
+
+pub fn write_layout(layout: Layout) -> Text {
+  layout.sheet.rows.map(row => write_row(row)).join("_")
+}
+
+fn read_stack(letters: Str) -> Stack? {
+  if letters.is_empty() { return none }
+  var stack = List<Layer>()
+  for letter in letters.chars {
+    stack.push(try Layer.all.first_where(it => it.letter == letter))
+  }
+
+  stack
+}
+
+pub fn read_row(letters: Str) -> Row? {
+  var row = List<Stack>()
+  for word in letters.split('-') { row.push(try read_stack(word)) }
+  row
+}
+
+pub fn read_layout(letters: Str) -> Layout? {
+  var rows = List<Row>()
+  for line in letters.split('_') { rows.push(try read_row(line)) }
+  Layout.of(try Sheet.of(rows))
+}
