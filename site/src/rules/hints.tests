@@ -1,4 +1,5 @@
 import time { Date }
+import ./home_made
 import ./plain { pastry_of }
 import ./spelling { spell_row, spell_rows }
 import ./special
@@ -42,6 +43,29 @@ test "a hint looks two moves further ahead than par" {
   claw = menu.orders.first_where(it => it.id == "bear-claw") else panic("no such order")
   expect moves_left(hint_for(claw.sheet, Order { ..claw, par: 2 })) == 4
   expect hint_for(claw.sheet, Order { ..claw, par: 1 }) == :go_back
+}
+
+test "hints lead through a home-made order that's too much for a hint's own search" {
+  set_time_limit(120s)
+  order = home_made.order_of(home_made.hardest) else panic("there's no order")
+  expect hint_for(order.sheet, order) == :go_back
+  var current = Attempt(order)
+  for left in reverse 1..=5 {
+    :make(move, remaining) = next_hint(current) else panic("there was no move to make")
+    expect remaining == left
+    current = current.after(move)
+  }
+
+  expect next_hint(current) == :bake
+}
+
+test "after any first move in a home-made order, a hint is as good as the plain version" {
+  order = home_made.order_of(home_made.rye) else panic("there's no order")
+  for first in solver.legal_moves(order.sheet) {
+    begun = Attempt(order).after(first)
+    expect moves_left(next_hint(begun))
+      == pastry_of(spell_rows(begun.sheet.rows)).fewest_moves(spell_row(order.slice), 4)
+  }
 }
 
 table moves_left(hint: Hint) -> Int? {

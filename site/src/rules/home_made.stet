@@ -6,6 +6,7 @@ import ./layout { Layout }
 import ./letters
 import ./menu { Order }
 import ./solver { can_fill, has_order }
+import ./way { Way }
 
 pub const max_moves = 5
 pub const max_name_length = 30
@@ -74,7 +75,15 @@ pub fn Design.solved(self) -> Order? {
       and not can_fill(order.sheet, order.slice, order.par - 1)
   }
 
-  way = try solver.solve(@layout.sheet, @slice, max_moves)
-  if way.is_empty() { return none }
-  @with_par(way.size)
+  // Its hints have a way to follow.
+  claim if result is some(order) {
+    order.way is some(way)
+      and way.start == order.sheet
+      and way.slice == order.slice
+      and way.moves.size == order.par
+  }
+
+  way = try Way.find(@layout.sheet, @slice, max_moves)
+  if way.moves.is_empty() { return none }
+  Order { ..@with_par(way.moves.size), way }
 }

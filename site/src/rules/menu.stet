@@ -1,6 +1,7 @@
 // The orders in the order book, from the easiest to the hardest.
 import ./layers { Row, row_of }
 import ./sheet { Sheet, sheet_of }
+import ./way { Way }
 
 pub data Order {
   // Addresses and saved scores use the id, so it mustn't change.
@@ -13,6 +14,8 @@ pub data Order {
   // The fewest moves in which it can be done.
   par: Size,
   tip: Text = "Make one row, sliced from left to right, match the order card. Then bake it.",
+  // This is kept if it was found as the order was opened.
+  way: Way? = none,
 }
 
 pub const orders: List<Order> = [

@@ -92,7 +92,7 @@ action animate(start: Motion) {
 
 pub fn ask_for_hint() {
   tidy()
-  @hint = hints.hint_for(game.sheet, game.order)
+  @hint = hints.next_hint(game.attempt)
   if @hinted_move is some(:fold(_)) { @tool = :fold }
   if @hinted_move is some(:trim(_)) { @tool = :trim }
 }
