@@ -7,10 +7,12 @@ import ./rules/solver { has_order }
 import ./state/baker
 import ./state/game
 import ./state/keys
+import ./state/links
 import ./state/oven
 import ./state/shop
 import ./views/bench { Bench }
 import ./views/inside { Inside }
+import ./views/link_notice { LinkNotice }
 import ./views/masthead { Masthead }
 import ./views/order_card { OrderCard }
 
@@ -25,26 +27,44 @@ claim before Scores.record(_, id, moves) {
 claim never uses Scores.record except [shop.note_served]
 
 task follow_address {
-  restart on shop.requested_id
+  restart on shop.request
 
-  order = shop.requested_order()
-  if order.id != game.order.id {
-    oven.leave()
-    baker.choose(:fold)
+  match shop.request {
+    :order(id) => open_order(id)
+    :home_made(link) => {
+      clear_bench()
+      await links.open(link)
+    }
+  }
+}
+
+fn open_order(id: Str) {
+  order = shop.order_for(id)
+  if order.id != game.order?.id {
+    clear_bench()
     game.take_up(order)
   }
 
   // Once the address names the order, Back and Reload return to it.
-  if order.id != shop.requested_id { router.replace(shop.link_to(order.id)) }
+  if order.id != id { router.replace(shop.link_to(order.id)) }
+}
+
+fn clear_bench() {
+  oven.leave()
+  baker.choose(:fold)
 }
 
 view Page() {
   <div class="bakery light" on.keydown={keys.press(event)}>
     <Masthead/>
     <main>
-      <OrderCard order={game.order}/>
-      <Bench/>
-      <Inside sheet={game.sheet} order={game.order.slice}/>
+      if game.order is some(order) {
+        <OrderCard order={order}/>
+        <Bench/>
+        <Inside sheet={game.sheet} order={order.slice}/>
+      } else {
+        <LinkNotice/>
+      }
     </main>
     <tooltips.Tooltips/>
   </div>

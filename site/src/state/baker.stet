@@ -91,8 +91,9 @@ action animate(start: Motion) {
 }
 
 pub fn ask_for_hint() {
+  attempt = game.attempt else return
   tidy()
-  @hint = hints.next_hint(game.attempt)
+  @hint = hints.next_hint(attempt)
   if @hinted_move is some(:fold(_)) { @tool = :fold }
   if @hinted_move is some(:trim(_)) { @tool = :trim }
 }

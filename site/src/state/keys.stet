@@ -1,6 +1,7 @@
 // The keyboard's shortcuts.
 import widgets/shortcuts { Command }
 import ./baker
+import ./game
 import ./hand
 import ./oven
 
@@ -20,7 +21,7 @@ var listener = shortcuts.Listener()
 
 pub fn press(event: KeyEvent) {
   // The sheet is out of reach once it's in the oven.
-  if oven.serving is not none { return }
+  if oven.serving is not none or game.order is none { return }
   if event.key == "Escape" { hand.let_go() }
   shortcut = @listener.press(event, commands) else return
   if event.repeat and shortcut is not :undo | :redo { return }

@@ -10,15 +10,16 @@ import ./timeline { Timeline }
 pub var serving: Serving? = none
 pub var progress = 0.0
 
-pub live is_ready = game.attempt.cut().verdict == :perfect
+pub live is_ready = game.attempt?.cut().verdict == :perfect
 
 pub fn bake() {
   if @serving is not none { return }
+  attempt = game.attempt else return
   baker.tidy()
-  served = game.attempt.cut()
+  served = attempt.cut()
   if served.verdict == :perfect {
-    shop.note_served(game.order.id, served.moves)
-    shop.forget_draft(game.attempt)
+    shop.note_served(attempt.order.id, served.moves)
+    shop.forget_draft(attempt)
   }
 
   @serving = served

@@ -5,6 +5,7 @@ import storage
 import time
 import ../rules/attempt { Attempt }
 import ../rules/drafts { Drafts }
+import ../rules/home_made { Link }
 import ../rules/menu { Order }
 import ../rules/scores { Scores }
 import ../rules/special
@@ -22,12 +23,35 @@ pub fn forget_draft(served: Attempt) { @saved_drafts.change(it => it.forget(serv
 
 pub fn link_to(id: Str) -> Href { "?order={id}" }
 
-pub live requested_id = router.query("order") else ""
+// The version comes last, so that a link that's cut short can't pass for another puzzle's.
+pub fn address_of(link: Link) -> Href {
+  "?sheet={link.sheet}&slice={link.slice}&name={link.name}&v=1"
+}
+
+// A link is none if part of it is missing.
+pub type Request = order(id: Text) | home_made(Link?)
+
+pub live request = read_address()
+
+fn read_address() -> Request {
+  if router.query("order") is some(id) { return :order(id) }
+  if router.query("sheet") is none and router.query("slice") is none { return :order("") }
+  :home_made(read_link())
+}
+
+fn read_link() -> Link? {
+  if router.query("v") != "1" { return none }
+  Link {
+    sheet: try router.query("sheet"),
+    slice: try router.query("slice"),
+    name: try router.query("name"),
+  }
+}
 
 // An address that names no order gets the first one that's waiting.
-pub fn requested_order() -> Order {
-  if special.with_id(@requested_id) is some(order) { return order }
-  if menu.orders.first_where(it => it.id == @requested_id) is some(order) { return order }
+pub fn order_for(id: Str) -> Order {
+  if special.with_id(id) is some(order) { return order }
+  if menu.orders.first_where(it => it.id == id) is some(order) { return order }
   @record.next_waiting() else menu.orders[0]
 }
 

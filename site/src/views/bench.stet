@@ -17,8 +17,8 @@ import ./worktop { Worktop }
 
 pub view Bench() {
   <section class="bench" aria-label="Workbench" tabindex="-1">
-    if oven.serving is some(served) {
-      <Counter serving={served}/>
+    if oven.serving is some(served) and game.order is some(order) {
+      <Counter serving={served} order={order}/>
     } else {
       <Tally/>
       <Worktop>
@@ -44,7 +44,7 @@ fn advice() -> Text {
     return "Pull the spare part away, or press the arrow that points to it."
   }
 
-  game.order.tip
+  game.order?.tip else ""
 }
 
 view Picture() {

@@ -21,7 +21,7 @@ view Ticket(number: Int, order: Order, on.choose) {
   <a
     class="ticket"
     href={shop.link_to(order.id)}
-    aria-current={if order.id == game.order.id { "page" }}
+    aria-current={if order.id == game.order?.id { "page" }}
     on.click={
       oven.leave()
       on.choose()

@@ -21,7 +21,9 @@
 }
 
 p, h2 { margin: 0 }
-h2 { font-size: 1.55rem; line-height: 1 }
+
+/* A home-made order's name is shown as it was typed, and may be one long word. */
+h2 { font-size: 1.55rem; line-height: 1; white-space: pre-wrap; overflow-wrap: anywhere }
 
 .heading {
   display: flex;

@@ -10,7 +10,7 @@ pub view OrderCard(order: Order) {
       <span class="par">"Par {order.par}"</span>
     </p>
     <div class="title">
-      <h2>{order.name}</h2>
+      <h2 dir="auto">{order.name}</h2>
       if shop.record.best.get(order.id) is some(best) {
         <p class="best">
           <Stars count={shop.record.stars(order)}/>

@@ -2,8 +2,8 @@
 import router
 import ../rules/attempt { Serving }
 import ../rules/judging { Verdict }
+import ../rules/menu { Order }
 import ../state/baker
-import ../state/game
 import ../state/oven
 import ../state/shop
 import ./baked_pastry { BakedPastry }
@@ -11,7 +11,7 @@ import ./stars { Stars }
 import ./words
 import ./worktop { Worktop }
 
-pub view Counter(serving: Serving) {
+pub view Counter(serving: Serving, order: Order) {
   <div class="heat" class.lit={oven.progress < 0.48}></div>
   <p class="caption">
     if oven.progress < 0.52 { "Rising…" } else { "Cut through slice {words.row_name(serving.row)}" }
@@ -22,7 +22,7 @@ pub view Counter(serving: Serving) {
       <p class="waiting">"Something smells good…"</p>
       <button autofocus on.click={oven.hurry()}>"Skip"</button>
     } else if serving.verdict == :perfect {
-      <Praise moves={serving.moves}/>
+      <Praise moves={serving.moves} order={order}/>
     } else {
       <div class="outcome">
         <h2>"Not quite what was ordered"</h2>
@@ -33,13 +33,13 @@ pub view Counter(serving: Serving) {
   </div>
 }
 
-view Praise(moves: Size) {
-  live count = judging.stars(moves, game.order.par)
+view Praise(moves: Size, order: Order) {
+  live count = judging.stars(moves, order.par)
 
   <Stars count={@count}/>
   <div class="outcome">
     <h2>{compliment(@count)}</h2>
-    <p>"Served in {moves.with_noun("move", "moves")}. Par is {game.order.par}."</p>
+    <p>"Served in {moves.with_noun("move", "moves")}. Par is {order.par}."</p>
   </div>
   <button
     on.click={
@@ -49,7 +49,7 @@ view Praise(moves: Size) {
   >
     "Try again"
   </button>
-  if shop.record.next_waiting(after: game.order.id) is some(next) {
+  if shop.record.next_waiting(after: order.id) is some(next) {
     <button class="primary" autofocus on.click={router.push(shop.link_to(next.id))}>
       "Next order"
     </button>

@@ -31,7 +31,10 @@ pub view Toolbar() {
 pub view Tally() {
   <div class="tally">
     <div class="counts">
-      <p><b class="moves">{game.moves.with_noun("move", "moves")}</b>" · par {game.order.par}"</p>
+      <p>
+        <b class="moves">{game.moves.with_noun("move", "moves")}</b>
+        if game.order is some(order) { " · par {order.par}" }
+      </p>
       <p class="rolls">"{game.sheet.rolls_left()} of {max_rolls} rolls left"</p>
     </div>
     <button on.click={baker.ask_for_hint()}><Icon name={icons.lightbulb}/>"Hint"</button>
