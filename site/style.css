@@ -20,7 +20,7 @@
   --font-sans: "Avenir Next", "Segoe UI", Roboto, "Liberation Sans", sans-serif;
 }
 
-body { background: var(--wall); color: var(--ink) }
+body { min-height: 100dvh; background: var(--wall); color: var(--ink) }
 
 /* The shop's awning. */
 body::before {

@@ -97,3 +97,16 @@ pub fn follow(tab: BrowserTab, link: Str) {
 pub fn name_on_card(tab: BrowserTab) -> Text { tab.texts(css(".order-card h2")).join("") }
 pub fn par_on_card(tab: BrowserTab) -> Text { tab.texts(css(".order-card .par")).join("") }
 pub fn total(tab: BrowserTab) -> Text { tab.texts(css(".total")).join("") }
+
+// Reads back the book's home-made orders, each in the form "Name | dbd dcd | ★★ | Best 3, par 2".
+pub fn listed(tab: BrowserTab) -> List<Text> {
+  tab.click("Order book")
+  entries = List.filled_by(tab.count(css(".home-made li")), i => {
+    entry = ".home-made li:nth-child({i + 1})"
+    (name, score) = (tab.texts(css("{entry} b"))[0], tab.texts(css("{entry} .score"))[0])
+    "{name} | {diagram(tab, entry)} | {"★".repeat(tab.count(css("{entry} .earned")))} | {score}"
+  })
+
+  tab.click("Close")
+  entries
+}

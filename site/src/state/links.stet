@@ -2,7 +2,9 @@
 import worker
 import ../rules/home_made { Design, Link }
 import ../rules/menu { Order }
+import ../rules/shelf { Entry }
 import ./game
+import ./shop
 
 // This is false while a link is still being checked.
 pub var is_no_good = false
@@ -11,6 +13,7 @@ pub fn open(link: Link?) {
   @is_no_good = false
   game.put_away()
   if link?.design() is some(design) and await solve(design) is some(order) {
+    shop.list(Entry.of(design, order.par))
     game.take_up(order)
   } else {
     @is_no_good = true

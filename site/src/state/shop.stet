@@ -1,4 +1,4 @@
-// The saved scores and half-made pastries, and which order the page's address asks for.
+// The saved scores, half-made pastries and home-made orders, and what the page's address asks for.
 import locale
 import router
 import storage
@@ -8,6 +8,7 @@ import ../rules/drafts { Drafts }
 import ../rules/home_made { Link }
 import ../rules/menu { Order }
 import ../rules/scores { Scores }
+import ../rules/shelf { Entry, Shelf }
 import ../rules/special
 
 live saved = storage.slot("scores", Scores())
@@ -20,6 +21,12 @@ pub live drafts = @saved_drafts.value
 
 pub fn keep_draft(attempt: Attempt) { @saved_drafts.change(it => it.keep(attempt)) }
 pub fn forget_draft(served: Attempt) { @saved_drafts.change(it => it.forget(served)) }
+
+live saved_shelf = storage.slot("home-made", Shelf())
+pub live listed = @saved_shelf.value.entries
+
+pub fn list(entry: Entry) { @saved_shelf.change(it => it.put(entry)) }
+pub fn unlist(id: Text) { @saved_shelf.change(it => it.remove(id)) }
 
 pub fn link_to(id: Str) -> Href { "?order={id}" }
 

@@ -1,4 +1,4 @@
-.orders {
+ol {
   display: grid;
   grid-template-columns: repeat(auto-fill, minmax(min(10rem, 45%), 1fr));
   gap: 0.7rem;
@@ -28,7 +28,7 @@ li { display: grid; margin: 0; min-width: 0 }
 
 .ticket:hover { rotate: -1.5deg }
 .ticket[aria-current] { border-color: var(--berry); box-shadow: 0 0 0 2px var(--berry) }
-b { font: 700 1rem / 1.1 var(--font-heading) }
+b { font: 700 1rem / 1.1 var(--font-heading); white-space: pre-wrap; overflow-wrap: anywhere }
 
 .score {
   display: flex;
@@ -36,3 +36,9 @@ b { font: 700 1rem / 1.1 var(--font-heading) }
   font-size: 0.75rem;
   color: var(--faded-ink);
 }
+
+.home-made { outline: none }
+.home-made h3 { margin: 0.5rem 0; font-size: 1.3rem }
+.home-made p { margin: 0; color: var(--faded-ink) }
+.home-made li { grid-template: 1fr auto / minmax(0, 1fr); gap: 0.2rem }
+.home-made button { justify-self: end }

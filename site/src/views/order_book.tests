@@ -1,5 +1,7 @@
-import test_tabs { BrowserTab, css, open_blank_tab, open_tab }
-import ../helpers { bake, diagram, inside, moves, open_muted, play }
+import test_tabs { BrowserTab, css, open_blank_tab, open_tab, wait }
+import ../helpers {
+  bake, diagram, follow, inside, listed, moves, open_muted, play, rye_link, rye_name,
+}
 
 with test_tabs
 
@@ -139,4 +141,67 @@ test "the last order ends the book, and can be tried again" {
   expect inside(tab) == helpers.first_sheet and moves(tab) == "0 moves"
   tab.visit("/")
   expect order_name(tab) == "Three-Way Turnover"
+}
+
+const bun_link = "/?sheet=db-d_d-d&slice=dbd&name=Bun&v=1"
+const bun = "Bun | dbd |  | Par 1"
+const rye = "{rye_name} | dbd dbd dcd dcd dad dad"
+
+test "the book lists each home-made puzzle once, under its latest name, with the latest first" {
+  tab = open_muted("/")
+  expect listed(tab).is_empty()
+  follow(tab, rye_link)
+  play(tab, helpers.rye_moves)
+  bake(tab)
+  follow(tab, bun_link)
+  expect listed(tab) == [bun, "{rye} | ★★ | Best 3, par 2"]
+  follow(tab, "/?sheet=db-dc-da_d-d-d_d-d-d&slice=dad-dad-dcd-dcd-dbd-dbd&name=Again&v=1")
+  expect listed(tab) == ["Again | dad dad dcd dcd dbd dbd | ★★ | Best 3, par 2", bun]
+
+  play(tab, ["Order book", css(".home-made li:nth-child(2) a")])
+  expect order_name(tab) == "Bun" and listed(tab)[0] == bun
+}
+
+test "removing a home-made order keeps its score and its pastry, and its link still works" {
+  tab = open_muted("/")
+  follow(tab, rye_link)
+  play(tab, ["Fold over the back row", "Roll"])
+  bake(tab)
+  play(tab, ["Try again", "Fold over the back row"])
+  follow(tab, bun_link)
+  tab.click("Order book")
+  tab.press_in("Remove {rye_name}", "enter")
+  expect tab.is_focused(css(".home-made"))
+  tab.click("Close")
+  expect listed(tab) == [bun]
+  follow(tab, rye_link)
+  expect listed(tab) == ["{rye} | ★★★ | Best 2, par 2", bun] and moves(tab) == "1 move"
+}
+
+test "two tabs that open links at once both list theirs, and choosing the one in hand puts it first" {
+  (first, second) = (open_muted(rye_link), open_muted(bun_link))
+  wait(100ms)
+  expect listed(first) == [bun, "{rye} |  | Par 2"]
+  play(first, ["Order book", css(".ticket[aria-current]")])
+  expect listed(second) == ["{rye} |  | Par 2", bun]
+}
+
+test "a par that's been changed in storage doesn't reach the order's card" {
+  tab = open_muted(bun_link)
+  wait(100ms)
+  saved = tab.stored(:local, "home-made") else panic("nothing is listed")
+  tab.store(:local, "home-made", saved.replace(`"par":1`, `"par":4`))
+  expect listed(tab) == ["Bun | dbd |  | Par 4"]
+  follow(tab, bun_link)
+  expect helpers.par_on_card(tab) == "Par 1" and listed(tab) == [bun]
+}
+
+test "a double click removes only one home-made order" {
+  set_time_limit(120s)
+  tab = open_muted("/")
+  tab.resize(1280, 1400)
+  for link in [rye_link, bun_link] { follow(tab, link) }
+  tab.click("Order book")
+  tab.double_click("Remove Bun")
+  expect tab.texts(css(".home-made b")) == [rye_name]
 }

@@ -1,4 +1,4 @@
-import test_tabs { BrowserTab, css, role }
+import test_tabs { BrowserTab, css, role, wait }
 import ../helpers { bake, best_on_card, open_muted, play }
 import ../rules/menu
 
@@ -119,4 +119,23 @@ test "a best score fits on a phone's card, beside the longest names" {
   for neighbor in ["h2", ".par", ".wish"] {
     expect not best.overlaps(tab.bounding_box(css(".order-card {neighbor}")))
   }
+}
+
+test "a home-made card shows every layer of a very tall slice, and all of a long name" {
+  set_time_limit(120s)
+  (tall, name) = ("dbcdbadcadacdcadacdabdcbd", "W".repeat(30))
+  sheet = "da-db-dc-da-db_dc-da-db-dc-da_db-dc-da-db-dc"
+  tab = open_muted("/?sheet={sheet}&slice={tall}-dabd-dabd&name={name}&v=1")
+  tab.resize(each(390, 1280), 800)
+  wait(100ms)
+  expect helpers.diagram(tab, ".order-card") == "{tall} dabd dabd"
+  frame = tab.bounding_box(css(".order-card .column:first-child .layers"))
+  for layer in tab.bounding_boxes(css(".order-card .column:first-child .layer")) {
+    expect layer.height >= 5.0
+      and frame.y <= layer.y
+      and layer.y + layer.height <= frame.y + frame.height
+  }
+
+  expect not tab.overflows_horizontally(css("html"))
+  expect not tab.overflows_horizontally(css(".order-card"))
 }
