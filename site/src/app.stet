@@ -12,6 +12,7 @@ import ./state/oven
 import ./state/shop
 import ./views/bench { Bench }
 import ./views/inside { Inside }
+import ./views/layout_card { LayoutCard }
 import ./views/link_notice { LinkNotice }
 import ./views/masthead { Masthead }
 import ./views/order_card { OrderCard }
@@ -34,6 +35,10 @@ task follow_address {
     :home_made(link) => {
       clear_bench()
       await links.open(link)
+    }
+    :kitchen => {
+      clear_bench()
+      game.take_up_trial()
     }
   }
 }
@@ -62,6 +67,9 @@ view Page() {
         <OrderCard order={order}/>
         <Bench/>
         <Inside sheet={game.sheet} order={order.slice}/>
+      } else if game.trial is some(trial) {
+        <LayoutCard layout={trial.layout}/>
+        <Bench/>
       } else {
         <LinkNotice/>
       }

@@ -110,3 +110,36 @@ pub fn listed(tab: BrowserTab) -> List<Text> {
   tab.click("Close")
   entries
 }
+
+// Opens the kitchen, and presses its buttons until the first sheet is this one.
+pub fn lay_out(tab: BrowserTab, letters: Str) {
+  rows = letters.split('/').list().map(row => row.words().list())
+  for button in ["Make an order", "{rows[0].size} squares long", "{rows.size} rows deep"] {
+    tab.click(button)
+  }
+
+  for y, row in rows {
+    for x, stack in row {
+      wanted = ["dough", "butter", "chocolate", "almond paste"].first_where(
+        it => it[0] == stack[stack.size - 1]
+      ) else panic("no such layer")
+      square = css(".line:nth-child({y + 1}) .square:nth-child({x + 2})")
+      for _ in 0..3 {
+        if not tab.name_of(square).ends_with(wanted) { tab.click(square) }
+      }
+    }
+  }
+}
+
+pub const rye_sheet = "db dc da / d d d / d d d"
+pub const hardest_sheet = "da da da db dc / db da da da db / da db db da db"
+
+pub const hardest_moves: [Str] = [
+  "Fold over the back row",
+  "Fold over the right column",
+  "Trim",
+  "Trim off the front row",
+  "Fold",
+  "Fold over the left column",
+  "Roll",
+]

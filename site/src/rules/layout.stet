@@ -1,5 +1,5 @@
 // A first sheet that can be laid out in the test kitchen.
-import ./layers { Layer }
+import ./layers { Layer, Stack }
 import ./sheet { Sheet }
 
 pub const min_length = 2
@@ -32,4 +32,31 @@ pub fn Layout.of(take sheet: Sheet) -> Layout? {
 
 fn is_square(stack: [Layer]) -> Bool {
   stack.first() == Layer.dough and (stack.size == 1 or (stack.size == 2 and stack[1].is_filling()))
+}
+
+pub fn Layout.plain() -> Layout { build(3, 2, (_, _) => [:dough]) }
+
+// The squares that remain are as they were, and any new ones are plain.
+pub fn Layout.resized(self, length: Int, depth: Int) -> Layout {
+  build(length, depth, (x, y) => @sheet.rows.get(y)?.get(x) else [:dough])
+}
+
+pub fn Layout.top_at(self, x: Int, y: Int) -> Layer {
+  @sheet.at(x, y).last() else panic("no such square")
+}
+
+// A square goes from plain dough through each filling, and back to plain.
+pub fn Layout.with_next_filling(self, x: Int, y: Int) -> Layout {
+  top = Layer.all[(Int(@top_at(x, y)) + 1) % Layer.all.size]
+  changed: Stack = if top.is_filling() { [:dough, top] } else { [:dough] }
+  build(@sheet.length(), @sheet.depth(), (i, j) => if (i, j) == (x, y) {
+    changed
+  } else {
+    @sheet.at(i, j)
+  })
+}
+
+fn build(length: Int, depth: Int, square_at: fn(Int, Int) -> Stack) -> Layout {
+  rows = List.filled_by(depth, y => List.filled_by(length, x => square_at(x, y)))
+  Layout.of(Sheet.of(rows) else panic("not a sheet")) else panic("not a layout")
 }

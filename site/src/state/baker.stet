@@ -1,5 +1,6 @@
 // What the player is doing at the bench.
 import ../rules/hints { Hint }
+import ../rules/layout { Layout }
 import ../rules/sheet { Move, Refusal }
 import ../scene/motion { Motion }
 import ../scene/tool { Tool }
@@ -111,6 +112,11 @@ pub fn redo() {
 pub fn start_over() {
   choose(:fold)
   game.start_over()
+}
+
+pub fn lay_out(layout: Layout) {
+  tidy()
+  game.lay_out(layout)
 }
 
 // Forgets whatever was about the sheet as it stood.

@@ -1,23 +1,32 @@
-// The order in hand, and what has been done to its sheet.
+// The order in hand, or the test kitchen's trial, and what has been done to its sheet.
 import extra/undo
 import ../rules/attempt { Attempt }
+import ../rules/layout { Layout }
 import ../rules/menu { Order }
 import ../rules/sheet { Move, Refusal, Sheet, sheet_of }
+import ../rules/trial { Trial }
 import ./shop
 
 // The bench is idle, and out of sight, while a link is checked or if it's no good.
-type Job = idle | order(Attempt)
+type Job = idle | order(Attempt) | trial(Trial)
 
 data Work { job: Job, history: undo.History<Job> }
 
 const scrap = sheet_of("d")
 
-var work = if shop.request is :order(id) { resume(shop.order_for(id)) } else { Work(:idle) }
+var work = match shop.request {
+  :order(id) => resume(shop.order_for(id))
+  :home_made(_) => Work(:idle)
+  :kitchen => resume_trial()
+}
 
 pub live attempt: Attempt? = if @work.job is :order(begun) { begun } else { none }
 pub live order = @attempt?.order
-pub live sheet = @attempt?.sheet else scrap
-pub live moves = @attempt?.moves.size else 0
+pub live trial: Trial? = if @work.job is :trial(begun) { begun } else { none }
+pub live is_idle = @work.job is :idle
+pub live sheet = @attempt?.sheet else @trial?.sheet else scrap
+pub live moves = @attempt?.moves.size else @trial?.moves.size else 0
+pub live is_out_of_moves = @trial?.is_out_of_moves() else false
 pub live can_undo = @work.history.can_undo()
 pub live can_redo = @work.history.can_redo()
 
@@ -25,6 +34,7 @@ fn Job.after(self, move: Move) -> Job {
   match self {
     :idle => fail Refusal.no_such_line
     :order(begun) => :order(begun.after(move))
+    :trial(begun) => :trial(begun.after(move))
   }
 }
 
@@ -32,6 +42,7 @@ fn Job.afresh(self) -> Job {
   match self {
     :idle => :idle
     :order(begun) => :order(Attempt(begun.order))
+    :trial(begun) => :trial(Trial(begun.layout))
   }
 }
 
@@ -54,13 +65,24 @@ fn resume(wanted: Order) -> Work {
   replay(:order(Attempt(wanted)), shop.drafts.moves_for(wanted.id))
 }
 
+fn resume_trial() -> Work { replay(:trial(Trial(shop.notes.layout())), shop.notes.moves) }
+
 pub fn take_up(next: Order) { @work = resume(next) }
+pub fn take_up_trial() { @work = resume_trial() }
 pub fn put_away() { @work = Work(:idle) }
 
 // Every change to the pastry goes through here, so that it's saved.
 fn change(make_change: fn(edit Work)) {
   make_change(edit @work)
   if @attempt is some(begun) { shop.keep_draft(begun) }
+  if @trial is some(begun) { shop.keep_trial(begun) }
+}
+
+// The moves were made on another sheet, so Undo and Redo forget them too.
+pub fn lay_out(layout: Layout) {
+  if @trial is some(begun) and begun.layout != layout {
+    change(it => it = Work(:trial(Trial(layout))))
+  }
 }
 
 // A move that's refused fails, and isn't counted.

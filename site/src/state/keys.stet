@@ -21,7 +21,7 @@ var listener = shortcuts.Listener()
 
 pub fn press(event: KeyEvent) {
   // The sheet is out of reach once it's in the oven.
-  if oven.serving is not none or game.order is none { return }
+  if oven.serving is not none or game.is_idle { return }
   if event.key == "Escape" { hand.let_go() }
   shortcut = @listener.press(event, commands) else return
   if event.repeat and shortcut is not :undo | :redo { return }

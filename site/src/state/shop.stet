@@ -1,4 +1,4 @@
-// The saved scores, half-made pastries and home-made orders, and what the page's address asks for.
+// All that's saved of the player's work, and what the page's address asks for.
 import locale
 import router
 import storage
@@ -10,6 +10,7 @@ import ../rules/menu { Order }
 import ../rules/scores { Scores }
 import ../rules/shelf { Entry, Shelf }
 import ../rules/special
+import ../rules/trial { Notes, Trial }
 
 live saved = storage.slot("scores", Scores())
 pub live record = @saved.value
@@ -28,6 +29,13 @@ pub live listed = @saved_shelf.value.entries
 pub fn list(entry: Entry) { @saved_shelf.change(it => it.put(entry)) }
 pub fn unlist(id: Text) { @saved_shelf.change(it => it.remove(id)) }
 
+live saved_notes = storage.slot("kitchen", Notes {})
+pub live notes = @saved_notes.value
+
+pub fn keep_trial(trial: Trial) { @saved_notes.change(it => it.keep(trial)) }
+
+pub const kitchen_address: Href = "?kitchen"
+
 pub fn link_to(id: Str) -> Href { "?order={id}" }
 
 // The version comes last, so that a link that's cut short can't pass for another puzzle's.
@@ -36,12 +44,13 @@ pub fn address_of(link: Link) -> Href {
 }
 
 // A link is none if part of it is missing.
-pub type Request = order(id: Text) | home_made(Link?)
+pub type Request = order(id: Text) | home_made(Link?) | kitchen
 
 pub live request = read_address()
 
 fn read_address() -> Request {
   if router.query("order") is some(id) { return :order(id) }
+  if router.query("kitchen") is not none { return :kitchen }
   if router.query("sheet") is none and router.query("slice") is none { return :order("") }
   :home_made(read_link())
 }

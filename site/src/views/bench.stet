@@ -1,4 +1,5 @@
 // The workbench, with the pastry on it.
+import ../rules/home_made { max_moves }
 import ../rules/sheet { Sheet }
 import ../scene/camera { picture_height, picture_width }
 import ../scene/scene
@@ -39,12 +40,16 @@ fn advice() -> Text {
     return "That's just what was ordered. Into the oven with it!"
   }
 
+  if game.is_out_of_moves {
+    return "That's all {max_moves} moves. Choose a slice, or undo a move."
+  }
+
   if game.sheet.is_one_square() { return words.advise_on_one_square(game.sheet) }
   if baker.tool == :trim {
     return "Pull the spare part away, or press the arrow that points to it."
   }
 
-  game.order?.tip else ""
+  game.order?.tip else "Fold, trim and roll, in up to {max_moves} moves. Then choose a slice."
 }
 
 view Picture() {

@@ -1,6 +1,8 @@
 // The page's title, and the buttons beside it.
 import icons { Icon }
+import router
 import ../rules/menu
+import ../state/game
 import ../state/oven
 import ../state/shop
 import ../state/sound
@@ -27,6 +29,13 @@ pub view Masthead() {
     >
       <Icon name={icons.croissant}/>
       <span class="wide-only">"Today's special"</span>
+    </button>
+    <button
+      aria-label="Make an order"
+      on.click={if game.trial is none { router.push(shop.kitchen_address) }}
+    >
+      <Icon name={icons.chef_hat}/>
+      <span class="wide-only">"Make an order"</span>
     </button>
     <button
       class="icon"

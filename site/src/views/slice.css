@@ -13,7 +13,7 @@
 .layer { height: var(--layer-height, 0.9rem) }
 
 /* A high-contrast theme would otherwise remove these backgrounds. */
-.layer, .swatch { forced-color-adjust: none }
+.layer, .swatch, .pat { forced-color-adjust: none }
 
 /* Each filling has a texture as well as a color, for those who can't tell the colors apart. */
 .dough { background: var(--dough) }
@@ -50,3 +50,5 @@
 
 .legend li { display: flex; align-items: center; gap: 0.25rem; margin: 0 }
 .swatch { width: 0.8rem; height: 0.8rem; border: 1px solid var(--crust); border-radius: 3px }
+.pat { border-radius: 4px }
+.pat.almond { background-size: 11px 9px }

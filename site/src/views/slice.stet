@@ -24,6 +24,9 @@ pub view SliceDiagram(stacks: [Stack], marks: [Bool] = []) {
   </div>
 }
 
+// A layer as it looks from above.
+pub view Pat(layer: Layer) { <span class="pat {layer.name}"></span> }
+
 pub view Legend() {
   <ul class="legend" aria-label="Key">
     for layer in Layer.all {

@@ -1,4 +1,5 @@
 import icons { Icon }
+import ../rules/home_made { max_moves }
 import ../rules/sheet { max_rolls }
 import ../state/baker
 import ../state/game
@@ -17,14 +18,16 @@ pub view Toolbar() {
     // This stays enabled, so that a press can be told why it's refused.
     <button
       class.hinted={baker.hinted_move == :roll}
-      class.blocked={game.sheet.roll_refusal() is not none}
+      class.blocked={game.sheet.roll_refusal() is not none or game.is_out_of_moves}
       on.click={baker.press_roll()}
     >
       <Icon name={icons.move_horizontal}/>"Roll"
     </button>
-    <button class.ready={oven.is_ready} on.click={oven.bake()}>
-      <Icon name={icons.flame}/>"Bake"
-    </button>
+    if game.order is not none {
+      <button class.ready={oven.is_ready} on.click={oven.bake()}>
+        <Icon name={icons.flame}/>"Bake"
+      </button>
+    }
   </div>
 }
 
@@ -33,11 +36,13 @@ pub view Tally() {
     <div class="counts">
       <p>
         <b class="moves">{game.moves.with_noun("move", "moves")}</b>
-        if game.order is some(order) { " · par {order.par}" }
+        if game.order is some(order) { " · par {order.par}" } else { " · {max_moves} at most" }
       </p>
       <p class="rolls">"{game.sheet.rolls_left()} of {max_rolls} rolls left"</p>
     </div>
-    <button on.click={baker.ask_for_hint()}><Icon name={icons.lightbulb}/>"Hint"</button>
+    if game.order is not none {
+      <button on.click={baker.ask_for_hint()}><Icon name={icons.lightbulb}/>"Hint"</button>
+    }
     <button aria-label="Undo" data-tip="Undo" disabled={not game.can_undo} on.click={baker.undo()}>
       <Icon name={icons.undo_2}/>
     </button>

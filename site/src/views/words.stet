@@ -1,5 +1,6 @@
 // How the page speaks of moves and rows.
 import ../rules/hints { Hint }
+import ../rules/home_made { max_moves }
 import ../rules/sheet { Move, Part, Refusal, Sheet, bench_length, max_rolls }
 
 pub fn row_name(y: Int) -> Char { Char(u8(y) + 'A') }
@@ -27,6 +28,8 @@ pub fn explain(sheet: Sheet, refusal: Refusal) -> Text {
       "That filling would stick to the pin. Cover it or trim it off before you roll."
     :too_long => "There's no room to roll. The bench is only {bench_length} squares long."
     :too_thin => "The dough would tear. It can only be rolled {max_rolls} times."
+    :out_of_moves =>
+      "A home-made order can't take more than {max_moves} moves. Undo one to try another."
   }
 }
 

@@ -1,0 +1,39 @@
+.layout {
+  display: grid;
+  gap: 0.5rem;
+  grid-area: order;
+  padding: 0.7rem 1rem;
+  border-top: 5px solid var(--slate);
+  border-radius: 4px;
+  background: var(--paper);
+  box-shadow: 0 2px 4px #5a341c38;
+}
+
+h2 { margin: 0; font-size: 1.55rem; line-height: 1 }
+p { margin: 0; font: italic 0.95rem / 1.2 var(--font-heading); color: var(--faded-ink) }
+
+.sizes { display: flex; flex-wrap: wrap; justify-content: space-between; gap: 0.3rem }
+.size { display: flex; align-items: center; gap: 0.4rem; font-size: 0.8rem }
+.size button[aria-pressed="true"] { background: #1e434b; color: var(--paper) }
+
+.squares { display: grid; justify-content: center; gap: 3px }
+.line { display: flex; align-items: center; gap: 3px }
+.letter { width: 1.1rem; font: italic 1rem var(--font-heading); color: var(--faded-ink) }
+
+.square {
+  display: grid;
+  place-items: stretch;
+  grid-template: 1fr / 1fr;
+  width: 2.9rem;
+  height: 2.4rem;
+  padding: 5px;
+  border: 1px solid var(--crust);
+  border-radius: 6px;
+  background: var(--dough);
+  touch-action: manipulation;
+}
+
+@media (max-width: 52rem) {
+  .layout { gap: 0.35rem; padding: 0.5rem 0.75rem }
+  h2 { font-size: 1.2rem }
+}

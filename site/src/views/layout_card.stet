@@ -1,0 +1,64 @@
+// Where a maker lays out their first sheet.
+import ../rules/layout { Layout, max_depth, max_length, min_depth, min_length }
+import ../state/baker
+import ./slice { Legend, Pat }
+import ./words { row_name }
+
+pub view LayoutCard(layout: Layout) {
+  live length = layout.sheet.length()
+  live depth = layout.sheet.depth()
+
+  <section class="layout" aria-labelledby="kitchen-title">
+    <h2 id="kitchen-title">"Test kitchen"</h2>
+    <p>"Press a square to change its filling. Changing the layout clears your moves."</p>
+    <div class="sizes">
+      <Sizes
+        label="Long"
+        unit="squares long"
+        least={min_length}
+        most={max_length}
+        chosen={@length}
+        on.choose={baker.lay_out(layout.resized(value, @depth))}
+      />
+      <Sizes
+        label="Deep"
+        unit="rows deep"
+        least={min_depth}
+        most={max_depth}
+        chosen={@depth}
+        on.choose={baker.lay_out(layout.resized(@length, value))}
+      />
+    </div>
+    <div class="squares" role="group" aria-label="First sheet">
+      for y, row in layout.sheet.rows key y {
+        <div class="line">
+          <span class="letter" aria-hidden="true">"{row_name(y)}"</span>
+          for x, _ in row key x {
+            top = layout.top_at(x, y)
+            <button
+              class="plain square"
+              aria-label="Row {row_name(y)}, square {x + 1}: {top.label}"
+              on.click={baker.lay_out(layout.with_next_filling(x, y))}
+            >
+              <Pat layer={top}/>
+            </button>
+          }
+        </div>
+      }
+    </div>
+    <Legend/>
+  </section>
+}
+
+view Sizes(label: Str, unit: Str, least: Int, most: Int, chosen: Int, on.choose: Int) {
+  <div class="size">
+    <span aria-hidden="true">{label}</span>
+    <div class="segmented" role="group" aria-label="How many {unit}">
+      for size in least..=most {
+        <button aria-label="{size} {unit}" aria-pressed={size == chosen} on.click={on.choose(size)}>
+          "{size}"
+        </button>
+      }
+    </div>
+  </div>
+}

@@ -1,0 +1,82 @@
+import test_tabs { css }
+import ../helpers {
+  advice_of, lay_out, moves, on_bench, open_muted, play, rolls, rye_moves, rye_sheet,
+}
+
+with test_tabs
+
+test "the kitchen opens from any order, and has no Hint or Bake" {
+  tab = open_muted(each("/", "/?order=special-2027-01-08", helpers.rye_link))
+  test_tabs.wait(100ms)
+  play(tab, [each("Hint", "Bake"), "Make an order"])
+  expect on_bench(tab) == "d d d d d d" and moves(tab) == "0 moves"
+  for key in ["h", "b"] { tab.press(key) }
+  expect not tab.is_visible("Hint") and not tab.is_visible("Bake") and not tab.is_visible("Skip")
+  expect advice_of(tab) == "Fold, trim and roll, in up to 5 moves. Then choose a slice."
+  tab.back()
+  test_tabs.wait(100ms)
+  expect tab.is_visible("Hint") and tab.is_visible("Bake")
+}
+
+test "a square goes through each filling, and keeps it when the sheet is resized" {
+  tab = open_muted("/?kitchen")
+  for (was, now) in [
+    ("dough", "db"), ("butter", "dc"), ("chocolate", "da"), ("almond paste", "d"),
+  ] {
+    tab.press_in("Row B, square 1: {was}", "enter")
+    expect on_bench(tab) == "d d d {now} d d"
+  }
+
+  lay_out(tab, "db dc da / da d db")
+  play(tab, ["2 squares long", "3 rows deep", "4 squares long"])
+  expect on_bench(tab) == "db dc d d da d d d d d d d"
+  expect tab.texts(css(".size button")) == ["2", "3", "4", "5", "2", "3"]
+  expect tab.texts(css(".size [aria-pressed=true]")) == ["4", "3"]
+}
+
+test "the kitchen keeps the usual rules, and its work survives a reload" {
+  tab = open_muted("/")
+  lay_out(tab, rye_sheet)
+  play(tab, ["Roll"])
+  expect advice_of(tab).contains("would stick to the pin") and rolls(tab) == "3 of 3 rolls left"
+  play(tab, rye_moves)
+  tab.reload()
+  expect moves(tab) == "3 moves" and rolls(tab) == "2 of 3 rolls left"
+  expect on_bench(tab) == "dbd dbd dcd dcd dad dad"
+  play(tab, ["Start over"])
+  expect on_bench(tab) == rye_sheet.replace("/ ", "")
+  play(tab, ["Undo", "Undo", "Undo", "Redo"])
+  tab.reload()
+  expect on_bench(tab) == "dbd dcd dad" and tab.stored(:local, "drafts") is none
+}
+
+test "changing the layout clears the moves, and choosing the size that it has doesn't" {
+  tab = open_muted("/?kitchen")
+  play(tab, ["Fold over the back row", "Roll", "Undo", "3 squares long", "Make an order"])
+  expect moves(tab) == "1 move"
+  tab.click(each("4 squares long", "3 rows deep", "Row A, square 1: dough"))
+  expect moves(tab) == "0 moves" and tab.is_disabled("Undo") and tab.is_disabled("Redo")
+  tab.reload()
+  expect moves(tab) == "0 moves"
+}
+
+test "a sixth move is refused, with the reason" {
+  tab = open_muted("/")
+  lay_out(tab, helpers.hardest_sheet)
+  play(tab, helpers.hardest_moves + ["Trim"])
+  expect advice_of(tab) == "That's all 5 moves. Choose a slice, or undo a move."
+  play(tab, [each("Trim off the left column", "Roll")])
+  expect advice_of(tab).starts_with("A home-made order can't take more than 5 moves.")
+  expect moves(tab) == "5 moves" and tab.count(css(".block")) == 6
+}
+
+test "saved work is taken up only as far as the kitchen allows" {
+  (roll, trim) = (`"roll"`, `{"trim":{"side":"left","line":2}}`)
+  six = [roll, trim, roll, trim, roll, trim].join(",")
+  (sheet, made, squares) =
+    each(("d-d_d-d", "5 moves", 8), ("db-d_d-d", "0 moves", 4), ("d_d", "5 moves", 24))
+  tab = open_muted("/")
+  tab.store(:local, "kitchen", "\{\"sheet\":\"{sheet}\",\"moves\":[{six}]}")
+  tab.click("Make an order")
+  expect moves(tab) == made and tab.count(css(".block")) == squares
+}
