@@ -16,6 +16,7 @@ import ./views/layout_card { LayoutCard }
 import ./views/link_notice { LinkNotice }
 import ./views/masthead { Masthead }
 import ./views/order_card { OrderCard }
+import ./views/slice_chooser { SliceChooser }
 
 // A score is saved only for a pastry that has just been cut and has its order inside. It goes
 // under that order's id, with the moves that made it.
@@ -70,6 +71,7 @@ view Page() {
       } else if game.trial is some(trial) {
         <LayoutCard layout={trial.layout}/>
         <Bench/>
+        <SliceChooser trial={trial}/>
       } else {
         <LinkNotice/>
       }

@@ -10,6 +10,7 @@ import ./way { Way }
 
 pub const max_moves = 5
 pub const max_name_length = 30
+pub const default_name = "Home-Made Pastry"
 
 // A square starts with two layers at most, and a move can only double the tallest stack.
 const max_layers = 64
@@ -23,7 +24,7 @@ pub Link is Json
 
 // Returns none if it's too long, or has a line break, which the name's field can't hold.
 pub fn name_from(typed: Str) -> Text? {
-  if unicode.trim(typed).is_empty() { return "Home-Made Pastry" }
+  if unicode.trim(typed).is_empty() { return default_name }
   if typed.has('\n') or typed.has('\r') { return none }
   if unicode.grapheme_count(typed) > max_name_length { return none }
   typed

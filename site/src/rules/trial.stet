@@ -1,10 +1,13 @@
 // What a maker has done to their first sheet in the test kitchen.
 import json { Json }
 import ./attempt { is_reached }
-import ./home_made { max_moves }
+import ./home_made { Design, max_moves }
+import ./judging { matches }
+import ./layers { merged }
 import ./layout { Layout }
 import ./letters
 import ./sheet { Move, Refusal, Sheet, allows, is_step }
+import ./solver { can_fill, has_order }
 
 pub type Trial {
   pub readonly layout: Layout,
@@ -32,6 +35,27 @@ pub fn Trial.after(self, move: Move) -> Trial {
 
   if @is_out_of_moves() { fail Refusal.out_of_moves }
   Trial { layout: @layout, sheet: @sheet.after(move), moves: @moves + [move] }
+}
+
+pub type Objection = already_there | name_too_long
+
+pub fn Trial.design(self, row: Int, typed_name: Str) -> Design {
+  require 0 <= row < @sheet.depth()
+  claim (fails :already_there) == has_order(@layout.sheet, @sheet.rows[row])
+  claim if succeeds {
+    result.layout == @layout and matches(@sheet.rows[row], result.slice)
+  }
+
+  // So the search can't fail to find a par, and that's never more than the maker's moves.
+  claim if succeeds {
+    can_fill(@layout.sheet, result.slice, @moves.size)
+      and not has_order(@layout.sheet, result.slice)
+  }
+
+  slice = @sheet.rows[row].map(stack => merged(stack))
+  if solver.is_solved(@layout.sheet, slice) { fail Objection.already_there }
+  name = home_made.name_from(typed_name) else fail Objection.name_too_long
+  Design { layout: @layout, slice, name }
 }
 
 // The kitchen's work, as it's saved. The moves are played again by the rules, as a draft's are.

@@ -1,4 +1,6 @@
-// Opening a home-made order from its link.
+// Making a home-made order, and opening one from its link.
+import browser
+import router
 import worker
 import ../rules/home_made { Design, Link }
 import ../rules/menu { Order }
@@ -20,7 +22,20 @@ pub fn open(link: Link?) {
   }
 }
 
+pub fn make(design: Design) -> Order {
+  order = await solve(design) else panic("the maker's own moves fill it")
+  shop.list(Entry.of(design, order.par))
+
+  // The name is used up, so that the next order doesn't take it by accident.
+  shop.keep_name("")
+  order
+}
+
+pub fn to_share(link: Link) -> Text {
+  "{window.origin}{router.url.cut('#').0.cut('?').0}{shop.address_of(link)}"
+}
+
 // The search runs off the page's thread, unless the worker's script can't be loaded.
-pub fn solve(design: Design) -> Order? {
+fn solve(design: Design) -> Order? {
   if await worker.run(() => design.solved()) is some(answer) { answer } else { design.solved() }
 }

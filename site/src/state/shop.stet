@@ -33,6 +33,8 @@ live saved_notes = storage.slot("kitchen", Notes {})
 pub live notes = @saved_notes.value
 
 pub fn keep_trial(trial: Trial) { @saved_notes.change(it => it.keep(trial)) }
+pub fn keep_row(row: Size) { @saved_notes.change(it => it.row = row) }
+pub fn keep_name(name: Text) { @saved_notes.change(it => it.name = copy name) }
 
 pub const kitchen_address: Href = "?kitchen"
 

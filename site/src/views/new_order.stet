@@ -1,0 +1,53 @@
+// The dialog that works out a new order's par, and then hands over its link.
+import icons { Icon }
+import ../rules/home_made { Design }
+import ../rules/menu { Order }
+import ../state/links
+import ../state/shop
+import ./order_card { OrderCard }
+import ./panel { Panel }
+
+// `moves` is how many the maker made.
+pub view NewOrder(design: Design, moves: Size, on.close) {
+  var made: Order? = none
+  var link = links.to_share(design.link())
+  var notice = ""
+
+  // Closing the dialog stops this.
+  task find_par { @made = await links.make(design) }
+
+  action copy_link() {
+    skip if running
+
+    @notice = if await Clipboard.write(@link) {
+      "Copied."
+    } else {
+      "This browser wouldn't copy it. Select the link, and copy it by hand."
+    }
+  }
+
+  <Panel title="Your order" on.close={on.close()}>
+    <p class="finding" role="status">
+      if @made is some(order) {
+        "Par is {order.par}."
+        if order.par < moves {
+          " It can be done in fewer moves than the {moves} that you made."
+        }
+      } else {
+        <span class="spinner"></span>
+        " The chef is working out par…"
+      }
+    </p>
+    if @made is some(order) {
+      <div><OrderCard order={order}/></div>
+      <label>"Link" <input readonly value={@link}/></label>
+      <div class="row">
+        <button class="primary" autofocus on.click={copy_link()}>
+          <Icon name={icons.link}/>"Copy link"
+        </button>
+        <a class="button" href={shop.address_of(design.link())}>"Play it"</a>
+        <span class="copied" role="status">{@notice}</span>
+      </div>
+    }
+  </Panel>
+}

@@ -1,0 +1,66 @@
+// Where a maker chooses a row as their order's slice, and names it.
+import ../rules/home_made { Design, max_name_length }
+import ../rules/trial { Objection, Trial }
+import ../state/shop
+import ./new_order { NewOrder }
+import ./slice { SliceDiagram }
+import ./words { row_name }
+
+pub view SliceChooser(trial: Trial) {
+  var objection: Objection? = none
+  var finished: Design? = none
+
+  // A move may have taken away the row that was chosen.
+  live chosen = if shop.notes.row < trial.sheet.depth() { shop.notes.row } else { 0 }
+
+  task forget_objection {
+    restart on shop.notes
+
+    @objection = none
+  }
+
+  fn finish() {
+    @finished = trial.design(@chosen, shop.notes.name) catch reason {
+      @objection = reason
+      return
+    }
+  }
+
+  <form class="chooser" aria-label="Your order" on.submit={finish()}>
+    <div class="rows" role="radiogroup" aria-labelledby="chooser-title">
+      <h2 id="chooser-title">"Choose the slice " <small>"each row, left to right"</small></h2>
+      for y, row in trial.sheet.rows key y {
+        <label class="choice">
+          <input type="radio" name="slice" checked={y == @chosen} on.change={shop.keep_row(y)}/>
+          <b>"Slice {row_name(y)}"</b>
+          <SliceDiagram stacks={row}/>
+        </label>
+      }
+    </div>
+    <div class="finish">
+      <label>
+        "Name, up to {max_name_length} characters"
+        <input
+          dir="auto"
+          autocomplete="off"
+          placeholder={home_made.default_name}
+          aria-invalid={@objection == :name_too_long}
+          value={shop.notes.name}
+          on.input={shop.keep_name(value)}
+        />
+      </label>
+      <button class="primary">"Finish the order"</button>
+    </div>
+    if @objection is some(reason) { <p class="objection" role="alert">{explain(reason)}</p> }
+  </form>
+  if @finished is some(design) {
+    <NewOrder design={design} moves={trial.moves.size} on.close={@finished = none}/>
+  }
+}
+
+fn explain(objection: Objection) -> Text {
+  match objection {
+    :already_there => "The first sheet already has that slice, so there'd be nothing to do."
+    :name_too_long => "That name is too long. It can have up to {max_name_length} characters."
+  }
+}

@@ -1,0 +1,166 @@
+import json
+import test_tabs { BrowserTab, css, open_tab, wait }
+import ../helpers {
+  bake, best_on_card, diagram, follow, inside, lay_out, listed, moves, name_on_card, open_muted,
+  par_on_card, play, rye_link, rye_moves, rye_name, rye_sheet, total,
+}
+import ../rules/shelf { Shelf }
+
+with test_tabs
+
+const name_field = "Name, up to 30 characters"
+const rye_slice = "dbd dbd dcd dcd dad dad"
+
+fn radio(row: Int) -> Text { css(".choice:nth-of-type({row + 1}) input") }
+fn finding(tab: BrowserTab) -> Text { tab.texts(css(".finding")).join("") }
+
+fn finish(tab: BrowserTab) {
+  tab.click("Finish the order")
+  wait(100ms)
+}
+
+fn open_as_friend(link: Str) -> BrowserTab {
+  query = link.cut_text("/?").1 else panic("the link has no query")
+  friend = open_tab("/?{query}", browser: "friend")
+  wait(100ms)
+  friend
+}
+
+test "an order is made with its true par, and its link opens it for a friend" {
+  tab = open_muted("/")
+  lay_out(tab, rye_sheet)
+  play(tab, rye_moves)
+  tab.type(name_field, rye_name)
+  tab.reload()
+  expect tab.count(css(".choice")) == 1 and diagram(tab, ".choice") == rye_slice
+  finish(tab)
+  expect finding(tab) == "Par is 2. It can be done in fewer moves than the 3 that you made."
+  expect name_on_card(tab) == rye_name and par_on_card(tab) == "Par 2" and best_on_card(tab) == ""
+  expect diagram(tab, ".order-card") == rye_slice
+
+  tab.click("Copy link")
+  link = tab.copied() else panic("nothing was copied")
+  expect link.starts_with("http") and link.ends_with(rye_link) and tab.value("Link") == link
+  expect tab.is_visible("Copied.")
+  tab.click("Close")
+  expect listed(tab) == ["{rye_name} | {rye_slice} |  | Par 2"]
+  expect tab.stored(:local, "scores") is none and tab.stored(:local, "drafts") is none
+
+  friend = open_as_friend(link)
+  expect name_on_card(friend) == rye_name and inside(friend) == rye_sheet
+}
+
+test "the same puzzle, made again, is renamed and keeps its score, and another is listed first" {
+  tab = open_muted("/")
+  follow(tab, rye_link)
+  play(tab, ["Fold over the back row", "Roll"])
+  bake(tab)
+
+  lay_out(tab, rye_sheet)
+  play(tab, ["Fold over the back row", "Roll", radio(0)])
+  tab.type(name_field, "Again")
+  finish(tab)
+  expect finding(tab) == "Par is 2."
+  tab.click("Close")
+  again = "Again | {rye_slice} | ★★★ | Best 2, par 2"
+  expect listed(tab) == [again]
+
+  play(tab, ["Start over"] + rye_moves + ["Trim", "Trim off the right column"])
+  finish(tab)
+  tab.click("Close")
+  unnamed = "Home-Made Pastry | dbd dbd dcd dcd dad |  | Par 3"
+  expect listed(tab) == [unnamed, again]
+
+  play(tab, ["Order book", "Remove Again", "Close"])
+  follow(tab, rye_link)
+  expect listed(tab) == ["{rye_name} | {rye_slice} | ★★★ | Best 2, par 2", unnamed]
+}
+
+test "a slice that the first sheet has is refused, until another is chosen" {
+  tab = open_muted("/")
+  lay_out(tab, "db d dc / d da d")
+  play(tab, ["Trim", "Trim off the front row"])
+  finish(tab)
+  expect tab.has_text(css(".objection"), "The first sheet already has that slice")
+  expect listed(tab).is_empty()
+  play(tab, ["Undo", "Fold", "Fold over the back row"])
+  expect tab.count(css(".objection")) == 0
+  finish(tab)
+  expect finding(tab) == "Par is 1." and diagram(tab, ".order-card") == "dbd dad dcd"
+}
+
+test "making and serving the twin of an order in the book leaves that order alone" {
+  tab = open_muted("/?order=baton")
+  play(tab, ["Fold over the back row"])
+  lay_out(tab, "d d d / dc da dc")
+  play(tab, ["Fold over the back row", "Roll"])
+  finish(tab)
+  play(tab, ["Play it"])
+  expect name_on_card(tab) == "Home-Made Pastry" and moves(tab) == "0 moves"
+  play(tab, ["Fold over the back row", "Roll"])
+  bake(tab)
+  expect best_on_card(tab) == "★★★ Best 2 moves"
+  tab.visit("/?order=baton")
+  expect best_on_card(tab) == "" and moves(tab) == "1 move" and total(tab) == "★ 0/45"
+}
+
+test "the page shows that it's working out par, and closing the dialog makes nothing" {
+  set_time_limit(120s)
+  tab = open_muted("/")
+  lay_out(tab, helpers.hardest_sheet)
+  play(tab, helpers.hardest_moves)
+  tab.type(name_field, "Hardest")
+  tab.click("Finish the order")
+  expect finding(tab).contains("working out par") and tab.count(css(".spinner")) == 1
+  play(tab, ["Close"])
+  expect listed(tab).is_empty()
+  finish(tab)
+  expect finding(tab) == "Par is 5." and tab.value("Link").ends_with(helpers.hardest_link)
+}
+
+test "the row that's shown as chosen is the one that's made, after a reload or a trim" {
+  tab = open_muted("/")
+  lay_out(tab, "db d / dc d / da d")
+  play(tab, ["Fold over the left column", radio(2)])
+  tab.reload()
+  (then, row, slice) =
+    each((["Fold"].list(), 2, "dad"), (["Trim", "Trim off the back row"].list(), 0, "dcd"))
+  for button in then { play(tab, [button]) }
+  expect tab.is_checked(radio(row)) and tab.count(css(":checked")) == 1
+  finish(tab)
+  expect diagram(tab, ".order-card") == slice
+}
+
+test "any name of up to 30 characters comes through its link as typed, and a longer one is refused" {
+  name = each(
+    "a+b=c&v=2&order=baton %41 100%",
+    "🥐".repeat(30),
+    "\"שלום\" \\ ../",
+    " x",
+    "..",
+    "a\u{0}b\u{7f}c",
+  )
+  tab = open_muted("/?kitchen")
+  play(tab, ["Roll"])
+  tab.type(name_field, "x".repeat(31))
+  finish(tab)
+  expect tab.has_text(css(".objection"), "too long") and tab.count(css("dialog")) == 0
+  tab.type(name_field, name)
+  tab.press_in(name_field, "enter")
+  wait(100ms)
+  friend = open_as_friend(tab.value("Link"))
+  saved = json.decode<Shelf>(friend.stored(:local, "home-made") else "")
+  expect saved.entries.map(it => it.link.name) == [name] and name_on_card(friend) == name.trim()
+}
+
+test "typing a name sets off no shortcut" {
+  tab = open_muted("/?kitchen")
+  play(tab, ["Fold over the back row", "Roll", "Undo"])
+  for key in ["t", "r", "b", "h", "ctrl+z", "ctrl+shift+z"] {
+    tab.press_in(name_field, key)
+    expect moves(tab) == "1 move" and tab.attribute("Fold", "aria-pressed") == "true"
+  }
+
+  tab.press_in("Fold", "r")
+  expect moves(tab) == "2 moves"
+}
