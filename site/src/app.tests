@@ -54,3 +54,16 @@ test "the page says that a slice is a row, from left to right" {
   expect tab.has_text(css("dialog"), "A slice is one lettered row, cut from left to right.")
   expect tab.has_text(css("dialog"), "A cut from back to front doesn't count.")
 }
+
+test "the help explains the kitchen" {
+  tab = open_tab("/")
+  tab.click("How to play")
+  expect tab.has_text(css("dialog"), "Lay out a first sheet, make up to 5 moves, and choose a row")
+}
+
+test "nothing that's pressed at random breaks the kitchen" {
+  set_time_limit(300s)
+  tab = open_muted("/?kitchen")
+  tab.set_frame_rate(4)
+  tab.run_random_steps(60)
+}

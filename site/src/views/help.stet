@@ -1,6 +1,7 @@
 // The rules, each with a picture.
 import icons { Icon }
 import widgets/shortcuts
+import ../rules/home_made { max_moves }
 import ../rules/layers { row_of }
 import ../rules/sheet { bench_length, max_rolls }
 import ../state/keys
@@ -26,6 +27,12 @@ pub view Help(on.close) {
       <b>"Then bake it. "</b>
       "Touching layers of one kind count as one, and a slice may match from either end. "
       "Par is the fewest moves possible, and earns three stars. Up to two more earn two."
+    </p>
+    <p>
+      <b>"The test kitchen. "</b>
+      "Press “Make an order”, the chef's hat, to invent your own. Lay out a first sheet, make up to {max_moves} moves, and choose a row as the slice. "
+      "The chef works out par, and you get a link to send to a friend. "
+      "Home-made orders are listed at the end of the order book, and don't count toward its stars."
     </p>
     <div class="wide-only"><shortcuts.Sheet class="keys" commands={keys.commands}/></div>
   </Panel>
