@@ -54,7 +54,13 @@ pub fn Attempt.cut(self) -> Serving {
   Serving { row, slice, verdict: judging.judge(slice, @order.slice), moves: @moves.size }
 }
 
-proof fn counts_from_the_start(start: Sheet, sheet: Sheet, slice: Row, made: [Move], left: Int) {
+pub proof fn counts_from_the_start(
+  start: Sheet,
+  sheet: Sheet,
+  slice: Row,
+  made: [Move],
+  left: Int,
+) {
   require is_reached(start, sheet, made)
   decreases made.size
   claim if can_fill(sheet, slice, left) { can_fill(start, slice, made.size + left) }

@@ -2,7 +2,7 @@ import ./attempt { Attempt }
 import ./menu { Order }
 import ./sheet { Move, Sheet }
 import ./solver { can_fill, fills, has_order }
-import ./way { Way }
+import ./way { Way, the_rest_is_shortest }
 
 // `remaining` counts the move itself.
 pub type Hint = make(move: Move, remaining: Int) | bake | go_back
@@ -25,7 +25,8 @@ pub fn next_hint(attempt: Attempt) -> Hint {
   }
 
   if attempt.order.way is some(way) and is_partway(attempt, way) {
-    rest = way.moves[attempt.moves.size..]
+    proof the_rest_is_shortest(way, attempt.sheet, attempt.moves)
+    rest = way.moves[attempt.moves.size..].list()
     return :make(rest[0], rest.size)
   }
 

@@ -1,6 +1,6 @@
 // What a maker has done to their first sheet in the test kitchen.
 import json { Json }
-import ./attempt { is_reached }
+import ./attempt { counts_from_the_start, is_reached }
 import ./home_made { Design, max_moves }
 import ./judging { matches }
 import ./layers { merged }
@@ -53,6 +53,8 @@ pub fn Trial.design(self, row: Int, typed_name: Str) -> Design {
   }
 
   slice = @sheet.rows[row].map(stack => merged(stack))
+  prove matches(@sheet.rows[row], slice)
+  proof counts_from_the_start(@layout.sheet, @sheet, slice, @moves, 0)
   if solver.is_solved(@layout.sheet, slice) { fail Objection.already_there }
   name = home_made.name_from(typed_name) else fail Objection.name_too_long
   Design { layout: @layout, slice, name }
