@@ -1,12 +1,16 @@
 // The orders that players make for each other.
 import json { Json }
 import unicode
-import ./layers { Row, merged }
+import ./judging { matches }
+import ./layers { Row, Stack, merged, without_repeats }
 import ./layout { Layout }
-import ./letters
+import ./letters { row_letters, rows_are_told_apart, sheet_letters, sheets_are_told_apart }
 import ./menu { Order }
+import ./sheet { Sheet }
 import ./solver { can_fill, has_order }
 import ./way { Way }
+
+part proofs/home_made
 
 pub const max_moves = 5
 pub const max_name_length = 30
@@ -42,6 +46,8 @@ pub fn Link.design(self) -> Design? {
 
 // Scores and half-made pastries are saved under this, so it mustn't change.
 pub fn Design.id(self) -> Text {
+  claim result.bytes == id_of_puzzle(@layout.sheet, @slice)
+
   seen = @slice.map(stack => merged(stack))
   (near, far) = (letters.write_row(seen), letters.write_row(seen.reversed()))
   "home-made:{letters.write_layout(@layout)}:{if far < near { far } else { near }}"
@@ -66,7 +72,10 @@ pub fn Design.solved(self) -> Order? {
   claim (result is not none)
     == (can_fill(@layout.sheet, @slice, 5) and not has_order(@layout.sheet, @slice))
   claim if result is some(order) {
-    order.sheet == @layout.sheet and order.slice == @slice and order.name == @name
+    order.sheet == @layout.sheet
+      and order.slice == @slice
+      and order.name == @name
+      and order.id.bytes == id_of_puzzle(order.sheet, order.slice)
   }
 
   // Whatever its link said, it can be filled in par, and in no fewer moves.

@@ -1,6 +1,7 @@
 import random { Rng }
 import ./layers
 import ./sheet
+import ./special
 import ./plain { pastry_of }
 
 pub const rye = Link {
@@ -102,4 +103,9 @@ test "the plain version of the game agrees with the par of what it makes" {
 
   expect link.design()?.link() == link
   expect (order_of(link)?.par else 0) == pastry_of(start).fewest_moves(slice, 5)
+}
+
+test "no order in the book, and no special, has a home-made order's id" {
+  expect menu.orders.all(order => not order.id.starts_with("home-made:"))
+  expect special.with_id(id_of(rye)) is none
 }

@@ -4,10 +4,25 @@ import ./layers { Layer, Row, Stack }
 import ./layout { Layout }
 import ./sheet { Sheet }
 
-fn write_stack(stack: [Layer]) -> Text { stack.map(layer => "{layer.letter}").join("") }
-pub fn write_row(row: [Stack]) -> Text { row.map(stack => write_stack(stack)).join("-") }
+part proofs/letters
+
+fn write_stack(stack: [Layer]) -> Text {
+  claim result.bytes == stack_letters(stack)
+
+  var letters = ""
+  for layer in stack { letters.push_char(layer.letter) }
+  letters
+}
+
+pub fn write_row(row: [Stack]) -> Text {
+  claim result.bytes == row_letters(row)
+
+  row.map(stack => write_stack(stack)).join("-")
+}
 
 pub fn write_layout(layout: Layout) -> Text {
+  claim result.bytes == sheet_letters(layout.sheet.rows)
+
   layout.sheet.rows.map(row => write_row(row)).join("_")
 }
 
