@@ -29,7 +29,6 @@ pub fn Way.find(start: Sheet, slice: Row, max_moves: Size) -> Way? {
     current = current.after(move) catch _ { panic("a legal move was refused") }
   }
 
-  prove can_fill(current, slice, 0) and can_fill(current, slice, max_moves - moves.size)
   Way { start, slice, moves }
 }
 

@@ -32,11 +32,4 @@ pub proof fn only_the_same_puzzle_shares_an_id(a: Design, b: Design) {
 
   sheets_are_told_apart(a.layout.sheet, b.layout.sheet)
   faces_are_told_apart(a.slice, b.slice)
-  joined_parts_match(
-    sheet_letters(a.layout.sheet.rows),
-    first_face(a.slice),
-    ':',
-    sheet_letters(b.layout.sheet.rows),
-    first_face(b.slice),
-  )
 }

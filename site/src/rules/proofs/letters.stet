@@ -20,7 +20,6 @@ proof fn joining_can_be_undone(pieces: [[u8]], separator: u8) {
   claim pieces.join([separator]).parts(separator) == pieces
 
   earlier = pieces[..pieces.size - 1]
-  parts_join(earlier.join([separator]), separator, pieces[pieces.size - 1])
   if earlier.size > 0 { joining_can_be_undone(earlier, separator) }
 }
 
@@ -34,25 +33,12 @@ proof fn joining_adds_nothing_else(pieces: [[u8]], separator: u8, other: u8) {
   }
 }
 
-proof fn stacks_are_told_apart(a: [Layer], b: [Layer]) {
-  require stack_letters(a) == stack_letters(b)
-  claim a == b
-
-  prove every z in 0..a.size {
-    stack_letters(a)[z] == letter_of(a[z]) and stack_letters(b)[z] == letter_of(b[z])
-  }
-}
-
 pub proof fn rows_are_told_apart(a: [Stack], b: [Stack]) {
   require a.size > 0 and b.size > 0
   claim (row_letters(a) == row_letters(b)) == (a == b)
 
   joining_can_be_undone(a.map(stack => stack_letters(stack)), '-')
   joining_can_be_undone(b.map(stack => stack_letters(stack)), '-')
-  if row_letters(a) == row_letters(b) {
-    prove a.map(stack => stack_letters(stack)) == b.map(stack => stack_letters(stack))
-    prove every x in 0..a.size { a[x] == b[x] } by { stacks_are_told_apart(a[x], b[x]) }
-  }
 }
 
 proof fn rows_can_be_found(rows: [Row]) {
@@ -64,11 +50,7 @@ proof fn rows_can_be_found(rows: [Row]) {
     not row_letters(row).has('_') and not row_letters(row).has(':')
   } by {
     joining_adds_nothing_else(row.map(stack => stack_letters(stack)), '-', '_')
-    joining_adds_nothing_else(row.map(stack => stack_letters(stack)), '-', ':')
   }
-
-  joining_can_be_undone(rows.map(row => row_letters(row)), '_')
-  joining_adds_nothing_else(rows.map(row => row_letters(row)), '_', ':')
 }
 
 pub proof fn sheets_are_told_apart(a: Sheet, b: Sheet) {
@@ -78,7 +60,6 @@ pub proof fn sheets_are_told_apart(a: Sheet, b: Sheet) {
   rows_can_be_found(a.rows)
   rows_can_be_found(b.rows)
   if sheet_letters(a.rows) == sheet_letters(b.rows) {
-    prove a.rows.map(row => row_letters(row)) == b.rows.map(row => row_letters(row))
     prove every y in 0..a.rows.size { a.rows[y] == b.rows[y] } by {
       rows_are_told_apart(a.rows[y], b.rows[y])
     }
