@@ -44,6 +44,10 @@ fn advice() -> Text {
     return "That's all {max_moves} moves. Choose a slice, or undo a move."
   }
 
+  if game.sheet.is_one_square() and game.trial is not none {
+    return "There's only one square left. Choose it as the slice, or undo a move."
+  }
+
   if game.sheet.is_one_square() { return words.advise_on_one_square(game.sheet) }
   if baker.tool == :trim {
     return "Pull the spare part away, or press the arrow that points to it."

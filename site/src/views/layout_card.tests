@@ -80,3 +80,10 @@ test "saved work is taken up only as far as the kitchen allows" {
   tab.click("Make an order")
   expect moves(tab) == made and tab.count(css(".block")) == squares
 }
+
+test "a single square can still be a maker's slice" {
+  tab = open_muted("/")
+  lay_out(tab, "db d / d d")
+  play(tab, ["Fold over the back row", "Fold over the left column"])
+  expect advice_of(tab) == "There's only one square left. Choose it as the slice, or undo a move."
+}
