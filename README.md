@@ -2,7 +2,7 @@
 
 A puzzle for the browser. Fold, roll and trim a sheet of dough and fillings until a slice through it shows exactly the layers on the order card. Then bake it, and watch it rise and open.
 
-There are fifteen orders in the book, and a new special each day. It's written in Stet, whose pages are experimental, and it has only been tried in Chromium.
+There are fifteen orders in the book, a new special each day, and a test kitchen in which to make your own. It's written in Stet, whose pages are experimental, and it has only been tried in Chromium.
 
     stet run --watch                  # serves the page, and prints its address
     stet prove --thorough
@@ -47,19 +47,27 @@ These are **proved**, for every sheet, by the claims in site/src/rules.
 - Keeping a half-made pastry records exactly its moves. Neither that nor clearing it changes another order's.
 - A hinted move begins a shortest way to fill the order, and the hint has that way's length. A hint says to bake exactly when a slice matches.
 - Each day's special can be filled in par, and in no fewer moves.
+- The search accepts a home-made order exactly when its first sheet hasn't got the slice, and five moves or fewer can make it. Its par is then from 1 to 5, and it can be filled in par and in no fewer moves. Its first sheet is always one that the kitchen can lay out.
+- Such an order comes with a shortest way. At its first sheet, and while the moves made are that way's, a hint gives the next of them, and never gives up.
+- The kitchen allows the usual moves, and refuses a sixth. It refuses a row for being in the first sheet exactly when it is. A row that it accepts can be made in no more moves than the maker's.
+- Two home-made orders have the same id, under which scores and half-made pastries are saved, exactly when they have the same first sheet and the same slice, read from either end.
+- The list of home-made orders has each id once. Adding one puts it first, and neither that nor removing one disturbs the others.
 - Par or better earns three stars, up to two more moves earn two, and any more earn one. Recording a score keeps the better of the old and the new, and changes no other order's.
 
 One more is proved of the whole page, in site/src/app.stet. It assumes Stet's experimental model of how pages run.
 
 - A score is recorded only for a pastry that has its order inside, under that order's id, and with that pastry's count of moves.
 
-**Where the proofs stop.** They're about the answers that the rules give, and not about what's drawn or what the browser stores. Working out a move's sheet is proved never to panic. That the rest never panics, and that the search and the drawing up of a special come to an end, is only tested. Both of those check at run time that no move of theirs is refused.
+**Where the proofs stop.** They're about the answers that the rules give, and not about what's drawn or what the browser stores. Working out a move's sheet is proved never to panic. That the rest never panics, and that the search and the drawing up of a special come to an end, is only tested. Both of those, and the search for a home-made order's par, check at run time that no move of theirs is refused.
 
 These are **only tested** too.
 
 - Each order in the book can be filled in par and in no fewer moves. All fifteen go through the proved search, and through a plain version of the game that shares no code with it (rules/plain.tests).
 - When a hint gives up. Tests follow the hints from the start of every order in the book, ask for one at the start of random specials, and compare them with the plain version after any two moves on two small ones.
 - An address keeps its puzzle. The book, every special of 2027 and a few other dates are held to fixed values.
+- Reading a home-made order's link and its name, and that the page opens only what the search accepted. Some links and an id are held to fixed values, one link is cut short at every place, and 60 random orders' pars are compared with the plain version. That no id is shared with the book or a special is tested too.
+- Laying out a sheet, that the kitchen's work survives a reload, and that making or opening an order lists it and changes no score. Tests make orders by mouse, keyboard and touch. A script opens the slowest links in the built page, and checks that it shows that it's working and keeps answering (site/test/long_search.py).
+- That the arrows are in the picture and apart, on sheets of every length and depth, and are 24 px across on a phone.
 - Which sheet Undo, Redo and Start over bring back, that a half-made pastry is saved and comes back, and that a score that's earned is saved, kept and added to the total. Eight random sessions of 50 steps compare the page with a model after every step (state/game.tests), and other tests save from two tabs, or over damaged text.
 - That an order card shows its own order's best score, and agrees with the book. The random sessions read the card too, and other tests cover specials, old scores and a phone's screen (views/order_card.tests).
 - Which row is cut when none matches, and which order comes next.
@@ -75,24 +83,29 @@ The sounds are played in a test, but nobody has listened to them.
 - A flap may be longer than what it covers. The rest lands on the bench, upside down.
 - The bench is 12 squares long, and dough can be rolled 3 times. Without a limit, the layers could double for ever.
 - The bench shows how many rolls are left, even when there's no room for one. On a single square, the advice suggests only what can be done.
-- On a phone 390 px wide, every arrow is at least 24 px across, and none overlaps another.
+- On a phone 390 px wide, every arrow is at least 24 px across, and none overlaps another. Where the lines are too close for that, the arrows fan out, and a thread leads from each line to its pair.
 - A wrong pastry can be baked. It earns nothing, and goes back to the bench as it was.
 - A second press of the Roll button within half a second is taken for a double click. Of the shortcuts, only Undo and Redo repeat while they're held.
 - Undo goes back up to 1,000 steps, and can take back Start over.
 - A pastry is kept until it's served. When you come back to it, Undo can take back each of its moves, but Redo and anything before a Start over have gone. If two tabs work on one order, the later change is the one that's kept.
 - Once an order has been served, its card shows the stars and the moves of its best score, as well as par. That goes for the book's orders and for a special of any date, but only the book's count toward the total of stars. The card changes as soon as the pastry goes into the oven, which is when its score is saved.
-- A hint gives up after looking at about 20,000 sheets, or two moves further ahead than par. It then suggests Undo, though a longer way may exist, since going back can bring three stars within reach again.
+- A hint gives up after looking at about 20,000 sheets, or two moves further ahead than par. It then suggests Undo, though a longer way may exist, since going back can bring three stars within reach again. In a home-made order, that happens only once you've left the hints' way.
+- The kitchen is at `?kitchen`. A home-made order's link is like `?sheet=db-d_d-d&slice=dbd&name=Bun&v=1`, and ends with its version, so one that's cut short is no good. A link that's edited into another order that the kitchen could make opens that order. An address with `order=` in it means what it always did.
+- Par is worked out again whenever a link is opened, which takes up to about two seconds on a desktop. The list shows the par that was found last time.
+- A name's characters are counted as a reader would, so an emoji or an accented letter is one. A longer name is refused, with the reason, and isn't cut short. The field is emptied once the order is made, and the layout and the moves stay.
+- Undo can't take back a change of layout. A resized sheet keeps the squares that still fit. If a move takes away the chosen row's letter, slice A is chosen.
+- Closing the dialog while par is being worked out makes no order. Reloading a home-made order, or going Back to it, counts as opening it, so it's listed again.
 - Under a high-contrast theme, the layers keep their colors, and a hinted arrow or Roll is still lit.
-- One entry that's damaged by hand makes all the saved scores unreadable, and the page then opens as if there were none. The same goes for half-made pastries. The page never writes such an entry. At the next save, the unread text is copied within the browser's local storage, from `scores` to `scores.unread`, or from `drafts` to `drafts.unread`. If that key is taken, a later text goes under `scores.unread.2` or `drafts.unread.2`, and so on.
+- One entry that's damaged by hand makes all the saved scores unreadable, and the page then opens as if there were none. The same goes for half-made pastries, the list of home-made orders and the kitchen's work. The page never writes such an entry. At the next save, the unread text is copied within the browser's local storage, from `scores` to `scores.unread`, or from `drafts` to `drafts.unread`, and likewise for `home-made` and `kitchen`. If that key is taken, a later text goes under `scores.unread.2` or `drafts.unread.2`, and so on.
 
 ## The code
 
 | In site/src | Holds |
 |-|-|
 | rules/ | The game, as plain functions and their claims |
-| rules/proofs/ | The lemmas that show that the search's way works, and is the shortest |
+| rules/proofs/ | The lemmas that show that the search's way works, and is the shortest, and that ids tell puzzles apart |
 | scene/ | The geometry of the pictures and of dragging, also as plain functions |
 | state/ | The page's vars, and what changes them |
 | views/ | The HTML and SVG, with their style sheets |
 
-The page uses Stet's look, icons, dialog, tooltips, shortcuts and extra/undo. It leaves out toasts, since a refusal belongs beside the pastry until the sheet changes, and tabs, since Fold and Trim are tools and have no panels.
+The page uses Stet's look, icons, dialog, tooltips, shortcuts and extra/undo. It leaves out toasts, since a refusal belongs beside the pastry until the sheet changes, and "Copied" beside its button, and tabs, since Fold and Trim are tools and have no panels.

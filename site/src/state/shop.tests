@@ -84,6 +84,16 @@ test "one damaged pastry hides them all, and their text is kept at the next save
   expect tab.stored(:local, "drafts.unread") == damaged
 }
 
+test "a damaged list or kitchen is taken for an empty one, and its text is kept at the next save" {
+  key = each("home-made", "kitchen")
+  tab = open_muted("/")
+  tab.store(:local, key, "damage")
+  play(tab, ["Make an order", "Roll", "Finish the order"])
+  expect tab.stored(:local, "{key}.unread") == "damage"
+  tab.click("Close")
+  expect helpers.listed(tab) == ["Home-Made Pastry | d d d d d d |  | Par 1"]
+}
+
 test "a second unread text is kept beside the first" {
   key = each("scores", "drafts")
   tab = open_muted("/")
