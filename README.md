@@ -22,7 +22,9 @@ Par is the fewest moves possible, and earns three stars. Up to two more moves ea
 **Make an order** opens the kitchen, where you invent an order for a friend.
 
 - Lay out a first sheet, 2 to 5 squares long and 2 or 3 deep. Each square is plain dough, or has one filling on top.
-- Fold, trim and roll it, in up to five moves. There's no Hint or Bake. Changing the layout clears the moves, and the work survives a reload.
+- Fold, trim and roll it, in up to five moves. There's no Hint or Bake, and the work survives a reload.
+- Press a square to change its filling, and your moves are made again on the new first sheet, at once and in the same order. The chosen row and the name stay. Changing the sheet's length or depth clears the moves.
+- A filling still can't be rolled while it lies on top. If the new one would be, only the moves before that roll are made again, and the bench says how many were dropped.
 - Choose a row that the first sheet doesn't already have, and give it a name of up to 30 characters. A blank one becomes "Home-Made Pastry".
 - You get the order's card and a link. Par is the fewest moves possible, and you're told if that's fewer than you made.
 
@@ -93,7 +95,8 @@ The sounds are played in a test, but nobody has listened to them.
 - The kitchen is at `?kitchen`. A home-made order's link is like `?sheet=db-d_d-d&slice=dbd&name=Bun&v=1`, and ends with its version, so one that's cut short is no good. A link that's edited into another order that the kitchen could make opens that order. An address with `order=` in it means what it always did.
 - Par is worked out again whenever a link is opened, which takes up to about two seconds on a desktop. The list shows the par that was found last time.
 - A name's characters are counted as a reader would, so an emoji or an accented letter is one. A longer name is refused, with the reason, and isn't cut short. The field is emptied once the order is made, and the layout and the moves stay.
-- Undo can't take back a change of layout. A resized sheet keeps the squares that still fit. If a move takes away the chosen row's letter, slice A is chosen.
+- **An open question for the owner.** When a new filling stops a roll, the brief's rule wins over keeping the moves. The later moves go with the roll, since their lines were the rolled sheet's. They don't come back if the square is made plain again. The bench's notice stays through further presses of squares, so that a double press can't hide it. Should the dropped moves be kept, to be tried again at the next press?
+- Undo can't take back a change of filling or of size. After a change of filling, it takes back each move that was made again, but Redo and anything before a Start over have gone. A resized sheet keeps the squares that still fit. If a move takes away the chosen row's letter, slice A is chosen, until that move is undone or dropped.
 - Closing the dialog while par is being worked out makes no order. Reloading a home-made order, or going Back to it, counts as opening it, so it's listed again.
 - Under a high-contrast theme, the layers keep their colors, and a hinted arrow or Roll is still lit.
 - One entry that's damaged by hand makes all the saved scores unreadable, and the page then opens as if there were none. The same goes for half-made pastries, the list of home-made orders and the kitchen's work. The page never writes such an entry. At the next save, the unread text is copied within the browser's local storage, from `scores` to `scores.unread`, or from `drafts` to `drafts.unread`, and likewise for `home-made` and `kitchen`. If that key is taken, a later text goes under `scores.unread.2` or `drafts.unread.2`, and so on.
