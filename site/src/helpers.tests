@@ -61,6 +61,12 @@ pub fn inside(tab: BrowserTab) -> Text {
   List.filled_by(count, y => diagram(tab, ".inside li:nth-child({y + 1})")).join(" / ")
 }
 
+// The same, for the slices that a maker can choose from.
+pub fn slices(tab: BrowserTab) -> Text {
+  count = tab.count(css(".choice"))
+  List.filled_by(count, y => diagram(tab, ".choice:nth-of-type({y + 1})")).join(" / ")
+}
+
 // Reads back the front edge of each stack on the bench, in the order that they're painted.
 pub fn on_bench(tab: BrowserTab) -> Text {
   List

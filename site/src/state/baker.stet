@@ -1,6 +1,5 @@
 // What the player is doing at the bench.
 import ../rules/hints { Hint }
-import ../rules/layout { Layout }
 import ../rules/sheet { Move, Refusal }
 import ../scene/motion { Motion }
 import ../scene/tool { Tool }
@@ -114,9 +113,14 @@ pub fn start_over() {
   game.start_over()
 }
 
-pub fn lay_out(layout: Layout) {
+pub fn resize(length: Int, depth: Int) {
   tidy()
-  game.lay_out(layout)
+  game.resize(length, depth)
+}
+
+pub fn change_filling(x: Int, y: Int) {
+  tidy()
+  game.change_filling(x, y)
 }
 
 // Forgets whatever was about the sheet as it stood.

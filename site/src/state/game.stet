@@ -1,7 +1,6 @@
 // The order in hand, or the test kitchen's trial, and what has been done to its sheet.
 import extra/undo
 import ../rules/attempt { Attempt }
-import ../rules/layout { Layout }
 import ../rules/menu { Order }
 import ../rules/sheet { Move, Refusal, Sheet, sheet_of }
 import ../rules/trial { Trial }
@@ -50,10 +49,11 @@ fn Work.new(job: Job) -> Work { Work { job, history: undo.History.new() } }
 
 fn Work.step_to(edit self, take next: Job) { @history.record(replace(edit @job, next)) }
 
-// Saved moves may have been written by hand, so this stops at any that's refused.
-fn replay(start: Job, saved_moves: [Move]) -> Work {
+// This stops at any move that's refused. Saved moves may have been written by hand, and a new
+// filling may be in the way of a roll.
+fn replay(start: Job, earlier_moves: [Move]) -> Work {
   var resumed = Work(start)
-  for move in saved_moves {
+  for move in earlier_moves {
     next = resumed.job.after(move) catch _ { break }
     resumed.step_to(next)
   }
@@ -78,11 +78,17 @@ fn change(make_change: fn(edit Work)) {
   if @trial is some(begun) { shop.keep_trial(begun) }
 }
 
-// The moves were made on another sheet, so Undo and Redo forget them too.
-pub fn lay_out(layout: Layout) {
-  if @trial is some(begun) and begun.layout != layout {
-    change(it => it = Work(:trial(Trial(layout))))
-  }
+// The moves were made along another sheet's lines, so Undo and Redo forget them too.
+pub fn resize(length: Int, depth: Int) {
+  begun = @trial else return
+  layout = begun.layout.resized(length, depth)
+  if layout != begun.layout { change(it => it = Work(:trial(Trial(layout)))) }
+}
+
+pub fn change_filling(x: Int, y: Int) {
+  begun = @trial else return
+  remade = replay(:trial(Trial(begun.layout.with_next_filling(x, y))), begun.moves)
+  change(it => it = copy remade)
 }
 
 // A move that's refused fails, and isn't counted.

@@ -10,7 +10,10 @@ pub view LayoutCard(layout: Layout) {
 
   <section class="layout" aria-labelledby="kitchen-title">
     <h2 id="kitchen-title">"Test kitchen"</h2>
-    <p>"Press a square to change its filling. Changing the layout clears your moves."</p>
+    <p>
+      "Press a square to change its filling, and your moves are made again. "
+      "Changing the size clears them."
+    </p>
     <div class="sizes">
       <Sizes
         label="Long"
@@ -18,7 +21,7 @@ pub view LayoutCard(layout: Layout) {
         least={min_length}
         most={max_length}
         chosen={@length}
-        on.choose={baker.lay_out(layout.resized(value, @depth))}
+        on.choose={baker.resize(value, @depth)}
       />
       <Sizes
         label="Deep"
@@ -26,7 +29,7 @@ pub view LayoutCard(layout: Layout) {
         least={min_depth}
         most={max_depth}
         chosen={@depth}
-        on.choose={baker.lay_out(layout.resized(@length, value))}
+        on.choose={baker.resize(@length, value)}
       />
     </div>
     <div class="squares" role="group" aria-label="First sheet">
@@ -38,7 +41,7 @@ pub view LayoutCard(layout: Layout) {
             <button
               class="plain square"
               aria-label="Row {row_name(y)}, square {x + 1}: {top.label}"
-              on.click={baker.lay_out(layout.with_next_filling(x, y))}
+              on.click={baker.change_filling(x, y)}
             >
               <Pat layer={top}/>
             </button>

@@ -1,6 +1,6 @@
-import test_tabs { css }
+import test_tabs { BrowserTab, css }
 import ../helpers {
-  advice_of, lay_out, moves, on_bench, open_muted, play, rolls, rye_moves, rye_sheet,
+  advice_of, lay_out, moves, on_bench, open_muted, play, rolls, rye_moves, rye_sheet, slices,
 }
 
 with test_tabs
@@ -50,14 +50,96 @@ test "the kitchen keeps the usual rules, and its work survives a reload" {
   expect on_bench(tab) == "dbd dcd dad" and tab.stored(:local, "drafts") is none
 }
 
-test "changing the layout clears the moves, and choosing the size that it has doesn't" {
+test "changing the size clears the moves, and choosing the size that it has doesn't" {
   tab = open_muted("/?kitchen")
   play(tab, ["Fold over the back row", "Roll", "Undo", "3 squares long", "Make an order"])
   expect moves(tab) == "1 move"
-  tab.click(each("4 squares long", "3 rows deep", "Row A, square 1: dough"))
+  tab.click(each("4 squares long", "3 rows deep"))
   expect moves(tab) == "0 moves" and tab.is_disabled("Undo") and tab.is_disabled("Redo")
   tab.reload()
   expect moves(tab) == "0 moves"
+}
+
+test "a longer sheet keeps the fillings, and none of the moves" {
+  tab = open_muted("/")
+  lay_out(tab, "db dc da / d d d")
+  play(tab, ["Fold over the back row", "3 squares long"])
+  expect moves(tab) == "1 move"
+  tab.click("4 squares long")
+  expect slices(tab) == "db dc da d / d d d d" and moves(tab) == "0 moves"
+  expect tab.is_disabled("Undo")
+}
+
+test "the card says what becomes of the moves" {
+  tab = open_muted("/?kitchen")
+  expect tab.has_text(css(".layout"), "change its filling, and your moves are made again.")
+  expect tab.has_text(css(".layout"), "Changing the size clears them.")
+}
+
+const refilled_row = "dcd dcd dcd dcd dbad dbad"
+
+fn fold_roll_and_change_two_fillings() -> BrowserTab {
+  tab = open_muted("/")
+  lay_out(tab, "db dc da / d d d")
+  play(tab, ["Fold over the back row", "Roll"])
+  tab.click("Row A, square 1: butter")
+  expect tab.is_visible("Row A, square 1: chocolate") and slices(tab) == "dcd dcd dcd dcd dad dad"
+  expect moves(tab) == "2 moves" and rolls(tab) == "2 of 3 rolls left"
+  tab.click("Row B, square 3: dough")
+  expect tab.is_visible("Row B, square 3: butter") and slices(tab) == refilled_row
+  tab
+}
+
+test "changing a filling makes the moves again, and that survives a reload" {
+  tab = fold_roll_and_change_two_fillings()
+  tab.reload()
+  expect slices(tab) == refilled_row and moves(tab) == "2 moves"
+  expect tab.is_visible("Row A, square 1: chocolate") and tab.is_visible("Row B, square 3: butter")
+}
+
+test "Undo takes back the moves that were made again, and not the filling" {
+  tab = fold_roll_and_change_two_fillings()
+  tab.click("Undo")
+  expect slices(tab) == "dcd dcd dbad"
+  expect moves(tab) == "1 move" and rolls(tab) == "3 of 3 rolls left"
+  tab.click("Undo")
+  expect slices(tab) == "dc dc da / d d db" and moves(tab) == "0 moves" and tab.is_disabled("Undo")
+  play(tab, ["Redo", "Redo"])
+  expect slices(tab) == refilled_row
+}
+
+test "changing a filling forgets Redo, and whatever came before Start over" {
+  tab = open_muted("/?kitchen")
+  play(tab, ["Roll", "Start over", "Fold over the back row", "Roll", "Undo"])
+  tab.click("Row A, square 1: dough")
+  expect slices(tab) == "dbd d d" and moves(tab) == "1 move" and tab.is_disabled("Redo")
+  tab.click("Undo")
+  expect slices(tab) == "db d d / d d d" and tab.is_disabled("Undo")
+}
+
+test "a change of filling shows at once, even in the middle of a move" {
+  tab = open_muted("/?kitchen")
+  play(tab, ["Fold over the back row"])
+  tab.click("Roll")
+  test_tabs.wait(each(300ms, 2s))
+  tab.click("Row A, square 1: dough")
+  for _ in 0..3 {
+    expect on_bench(tab) == "dbd dbd dd dd dd dd" and tab.count(css(".handle")) == 10
+    test_tabs.wait(100ms)
+  }
+}
+
+// Row C is still uncovered when the sheet is rolled.
+test "a new filling is never rolled while it lies on top" {
+  tab = open_muted("/")
+  lay_out(tab, "db d / d d / d d")
+  play(tab, ["Fold over the back row", "Roll", "Fold over the left column"])
+  tab.click("Row C, square 2: dough")
+  for _ in 0..2 {
+    expect slices(tab) == "dbd d / d db" and moves(tab) == "1 move"
+    expect rolls(tab) == "3 of 3 rolls left" and tab.is_disabled("Redo")
+    tab.reload()
+  }
 }
 
 test "a sixth move is refused, with the reason" {

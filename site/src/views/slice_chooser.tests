@@ -2,7 +2,7 @@ import json
 import test_tabs { BrowserTab, css, open_blank_tab, open_tab, wait }
 import ../helpers {
   bake, best_on_card, diagram, follow, inside, lay_out, listed, moves, name_on_card, open_muted,
-  par_on_card, play, rye_link, rye_moves, rye_name, rye_sheet, total,
+  par_on_card, play, rye_link, rye_moves, rye_name, rye_sheet, slices, total,
 }
 import ../rules/shelf { Shelf }
 
@@ -129,6 +129,80 @@ test "the row that's shown as chosen is the one that's made, after a reload or a
   expect tab.is_checked(radio(row)) and tab.count(css(":checked")) == 1
   finish(tab)
   expect diagram(tab, ".order-card") == slice
+}
+
+test "changing a filling keeps the chosen row, the name and the focus" {
+  tab = open_muted("/")
+  lay_out(tab, "db dc d / da d dc")
+  play(tab, ["Fold over the left column", radio(1)])
+  tab.type(name_field, "Twist")
+  play(tab, ["Trim", "Trim off the right column", "Undo"])
+  tab.press_in("Row B, square 2: dough", "enter")
+  expect tab.is_focused("Row B, square 2: butter")
+  expect slices(tab) == "dcbd d / dbad dc" and moves(tab) == "1 move" and tab.is_disabled("Redo")
+  expect tab.is_checked(radio(1)) and tab.value(name_field) == "Twist"
+}
+
+test "a change of filling gives a new link and par, and leaves the last order as it was" {
+  set_time_limit(120s)
+  tab = open_muted("/")
+  lay_out(tab, helpers.hardest_sheet)
+  play(tab, helpers.hardest_moves)
+  tab.type(name_field, "First")
+  finish(tab)
+  expect finding(tab) == "Par is 5."
+  tab.click("Close")
+
+  row = "dadabd dadabd dad dad dabdabd dabdabd"
+  tab.click("Row A, square 5: chocolate")
+  expect tab.is_visible("Row A, square 5: almond paste")
+  play(tab, ["Roll"])
+  expect helpers.advice_of(tab).starts_with("A home-made order can't take more than 5 moves.")
+  expect moves(tab) == "5 moves" and slices(tab) == row
+  tab.type(name_field, "Second")
+  finish(tab)
+  expect finding(tab) == "Par is 4. It can be done in fewer moves than the 5 that you made."
+  expect tab.value("Link").contains("?sheet=da-da-da-db-da_db-da-da-da-db_da-db-db-da-db&")
+  tab.click("Close")
+
+  expect listed(tab)
+    == ["Second | {row} |  | Par 4", "First | dadabd dadabd dad dad dabdcbd dabdcbd |  | Par 5"]
+  play(tab, ["Order book", css(".home-made li:nth-child(2) a")])
+  expect name_on_card(tab) == "First" and par_on_card(tab) == "Par 5"
+  expect inside(tab) == helpers.hardest_sheet
+}
+
+test "it's the new first sheet that mustn't have the slice" {
+  tab = open_muted("/")
+  lay_out(tab, "da d / d d")
+  play(tab, ["Fold over the back row", "Row A, square 1: almond paste"])
+  expect tab.is_visible("Row A, square 1: dough") and moves(tab) == "1 move"
+  expect slices(tab) == "d d"
+  finish(tab)
+  expect tab.has_text(css(".objection"), "The first sheet already has that slice")
+  tab.click("Row A, square 1: dough")
+  expect slices(tab) == "dbd d" and tab.count(css(".objection")) == 0
+  finish(tab)
+  expect finding(tab) == "Par is 1."
+}
+
+test "changing a filling touches no order, score or half-made pastry" {
+  tab = open_muted("/")
+  lay_out(tab, rye_sheet)
+  play(tab, rye_moves)
+  finish(tab)
+  play(tab, ["Play it"] + rye_moves)
+  bake(tab)
+  play(tab, ["Try again", "Fold over the back row", "Make an order"])
+  keys = ["home-made", "scores", "drafts"]
+  before = keys.map(key => tab.stored(:local, key))
+  expect before.all(it => it is not none)
+
+  tab.click("Row A, square 1: butter")
+  expect slices(tab) == "dcd dcd dcd dcd dad dad"
+  expect keys.map(key => tab.stored(:local, key)) == before
+  follow(tab, rye_link)
+  expect inside(tab) == "dbd dcd dad / d d d" and best_on_card(tab) == "★★☆ Best 3 moves"
 }
 
 test "any name of up to 30 characters comes through its link as typed, and a longer one is refused" {
