@@ -10,6 +10,10 @@ import ./timeline { Timeline }
 
 pub var tool = Tool.fold
 pub var refusal: Refusal? = none
+
+// How many of a maker's moves were dropped because a new filling stopped a roll.
+pub var dropped_moves = 0
+
 pub var hint: Hint? = none
 pub live hinted_move: Move? = if @hint is some(:make(move, _)) { move } else { none }
 
@@ -119,8 +123,12 @@ pub fn resize(length: Int, depth: Int) {
 }
 
 pub fn change_filling(x: Int, y: Int) {
+  (made, dropped_earlier) = (game.moves, @dropped_moves)
   tidy()
   game.change_filling(x, y)
+
+  // It can take several presses to reach a filling, and the later ones mustn't hide the loss.
+  @dropped_moves = dropped_earlier + made - game.moves
 }
 
 // Forgets whatever was about the sheet as it stood.
@@ -131,4 +139,5 @@ pub fn tidy() {
   hand.let_go()
   @hint = none
   @refusal = none
+  @dropped_moves = 0
 }

@@ -17,6 +17,8 @@ import ./words { row_name }
 import ./worktop { Worktop }
 
 pub view Bench() {
+  live is_refused = baker.refusal is not none or baker.dropped_moves > 0
+
   <section class="bench" aria-label="Workbench" tabindex="-1">
     if oven.serving is some(served) and game.order is some(order) {
       <Counter serving={served} order={order}/>
@@ -26,7 +28,7 @@ pub view Bench() {
         <Picture/>
         if not baker.is_busy { <Handles sheet={game.sheet}/> }
       </Worktop>
-      <p class="advice" class.refused={baker.refusal is not none} role="status">{advice()}</p>
+      <p class="advice" class.refused={@is_refused} role="status">{advice()}</p>
       <Toolbar/>
     }
   </section>
@@ -34,6 +36,7 @@ pub view Bench() {
 
 fn advice() -> Text {
   if baker.refusal is some(reason) { return words.explain(game.sheet, reason) }
+  if baker.dropped_moves > 0 { return words.explain_dropped(baker.dropped_moves) }
   if baker.motion is some(motion) { return words.move_name(motion.before, motion.move) }
   if baker.hint is some(hint) { return words.suggest(game.sheet, hint) }
   if oven.is_ready {

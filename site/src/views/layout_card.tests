@@ -142,6 +142,42 @@ test "a new filling is never rolled while it lies on top" {
   }
 }
 
+test "the bench says how many moves a new filling has cost" {
+  (count, what) = each(
+    (1, "a roll was"),
+    (2, "a roll and the move after it were"),
+    (3, "a roll and the 2 moves after it were"),
+  )
+  tab = open_muted("/?kitchen")
+  play(tab, ["Roll", "Fold over the back row", "Fold over the left column"][..count])
+  tab.click("Row A, square 1: dough")
+  expect advice_of(tab) == "The new filling would stick to the pin, so {what} dropped."
+  expect tab.count(css(".refused")) == 1 and moves(tab) == "0 moves"
+}
+
+test "the notice of a dropped roll outlasts more presses of squares, until work goes on" {
+  tab = open_muted("/")
+  lay_out(tab, "db d / d d / d d")
+  play(tab, ["Fold over the back row", "Roll", "Row B, square 2: dough"])
+  expect moves(tab) == "2 moves" and tab.count(css(".refused")) == 0
+  for was in ["dough", "butter", "chocolate", "almond paste"] {
+    tab.click("Row C, square 1: {was}")
+    expect advice_of(tab).ends_with("so a roll was dropped.") and moves(tab) == "1 move"
+  }
+
+  play(tab, [each("Roll", "Undo", "4 squares long")])
+  expect advice_of(tab).starts_with("Fold, trim and roll") and tab.count(css(".refused")) == 0
+}
+
+// The fold's overhang turns row A's last square upside down, and the second fold turns it up again.
+test "a new filling that only a later roll would meet keeps the earlier roll" {
+  tab = open_muted("/?kitchen")
+  play(tab, ["Fold over the right 2 columns", "Roll", "Fold over the back row", "Roll"])
+  tab.click("Row A, square 3: dough")
+  expect slices(tab) == "db db d d" and moves(tab) == "3 moves"
+  expect rolls(tab) == "2 of 3 rolls left" and advice_of(tab).ends_with("a roll was dropped.")
+}
+
 test "a sixth move is refused, with the reason" {
   tab = open_muted("/")
   lay_out(tab, helpers.hardest_sheet)

@@ -33,6 +33,17 @@ pub fn explain(sheet: Sheet, refusal: Refusal) -> Text {
   }
 }
 
+// The count includes the roll.
+pub fn explain_dropped(count: Int) -> Text {
+  what = match count {
+    1 => "a roll was"
+    2 => "a roll and the move after it were"
+    else => "a roll and the {count - 1} moves after it were"
+  }
+
+  "The new filling would stick to the pin, so {what} dropped."
+}
+
 // There's no line left to work along.
 pub fn advise_on_one_square(sheet: Sheet) -> Text {
   if sheet.roll_refusal() is none {
