@@ -36,7 +36,7 @@ The order book lists each puzzle that was made or opened in this browser, once, 
 
 ## The rules
 
-These are **proved**, for every sheet, by the claims in site/src/rules.
+These are **proved**, for every sheet, by the claims in site/src/rules, and for a change of filling in site/src/state/game.stet too.
 
 - A fold puts each lifted stack, upside down, on the square that mirrors it across the line. The sheet has as many layers of each kind afterward as before.
 - A trim leaves exactly the squares on the other side of its line, as they were. Any inner line can be folded or trimmed along, from either side.
@@ -52,6 +52,7 @@ These are **proved**, for every sheet, by the claims in site/src/rules.
 - The search accepts a home-made order exactly when its first sheet hasn't got the slice, and five moves or fewer can make it. Its par is then from 1 to 5, and it can be filled in par and in no fewer moves. Its first sheet is always one that the kitchen can lay out.
 - Such an order comes with a shortest way. At its first sheet, and while the moves made are that way's, a hint gives the next of them, and never gives up.
 - The kitchen allows the usual moves, and refuses a sixth. It refuses a row for being in the first sheet exactly when it is. A row that it accepts can be made in no more moves than the maker's.
+- Changing a filling changes that square of the first sheet, and no other. The maker's moves are made again on the new sheet, in order. All are kept, unless one is a roll with a filling on top, and then exactly those before it are.
 - Two home-made orders have the same id, under which scores and half-made pastries are saved, exactly when they have the same first sheet and the same slice, read from either end.
 - The list of home-made orders has each id once. Adding one puts it first, and neither that nor removing one disturbs the others.
 - Par or better earns three stars, up to two more moves earn two, and any more earn one. Recording a score keeps the better of the old and the new, and changes no other order's.
@@ -69,6 +70,7 @@ These are **only tested** too.
 - An address keeps its puzzle. The book, every special of 2027 and a few other dates are held to fixed values.
 - Reading a home-made order's link and its name, and that the page opens only what the search accepted. Some links and an id are held to fixed values, one link is cut short at every place, and 60 random orders' pars are compared with the plain version. That no id is shared with the book or a special is tested too.
 - Laying out a sheet, that the kitchen's work survives a reload, and that making or opening an order lists it and changes no score. Tests make orders by mouse, keyboard and touch. A script opens the slowest links in the built page, and checks that it shows that it's working and keeps answering (site/test/long_search.py).
+- Which filling a press gives, and what the page does with the moves that were made again: showing and saving them, Undo, and the notice of any that were dropped. Six random sessions of 40 steps compare the kitchen with the plain version (views/kitchen.tests). Other tests check that the chosen row, the name and the focus stay, and that no order, score or half-made pastry changes.
 - That the arrows are in the picture and apart, on sheets of every length and depth, and are 24 px across on a phone.
 - Which sheet Undo, Redo and Start over bring back, that a half-made pastry is saved and comes back, and that a score that's earned is saved, kept and added to the total. Eight random sessions of 50 steps compare the page with a model after every step (state/game.tests), and other tests save from two tabs, or over damaged text.
 - That an order card shows its own order's best score, and agrees with the book. The random sessions read the card too, and other tests cover specials, old scores and a phone's screen (views/order_card.tests).
@@ -106,7 +108,7 @@ The sounds are played in a test, but nobody has listened to them.
 | In site/src | Holds |
 |-|-|
 | rules/ | The game, as plain functions and their claims |
-| rules/proofs/ | The lemmas that show that the search's way works, and is the shortest, and that ids tell puzzles apart |
+| rules/proofs/ | The lemmas that show that the search's way works, and is the shortest, that ids tell puzzles apart, and that a new filling can only stop a roll |
 | scene/ | The geometry of the pictures and of dragging, also as plain functions |
 | state/ | The page's vars, and what changes them |
 | views/ | The HTML and SVG, with their style sheets |

@@ -1,6 +1,6 @@
 // A first sheet that can be laid out in the test kitchen.
 import ./layers { Layer, Stack }
-import ./sheet { Sheet }
+import ./sheet { Sheet, have_one_shape }
 
 pub const min_length = 2
 pub const max_length = 5
@@ -47,6 +47,11 @@ pub fn Layout.top_at(self, x: Int, y: Int) -> Layer {
 
 // A square goes from plain dough through each filling, and back to plain.
 pub fn Layout.with_next_filling(self, x: Int, y: Int) -> Layout {
+  claim have_one_shape(@sheet, result.sheet)
+  claim every j, row in result.sheet.rows {
+    every i, stack in row { (stack != @sheet.rows[j][i]) == (i == x and j == y) }
+  }
+
   top = Layer.all[(Int(@top_at(x, y)) + 1) % Layer.all.size]
   changed: Stack = if top.is_filling() { [:dough, top] } else { [:dough] }
   build(@sheet.length(), @sheet.depth(), (i, j) => if (i, j) == (x, y) {

@@ -236,7 +236,7 @@ pub spec fn allows(sheet: Sheet, move: Move) -> Bool {
   }
 }
 
-spec fn is_covered(sheet: Sheet) -> Bool {
+pub spec fn is_covered(sheet: Sheet) -> Bool {
   every row in sheet.rows {
     every stack in row { stack.is_empty() or stack.last() == Layer.dough }
   }
@@ -301,6 +301,11 @@ spec fn is_roll(before: Sheet, after: Sheet) -> Bool {
     and every y, row in after.rows {
       every x, stack in row { stack == square(before, x / 2, y) }
     }
+}
+
+// The sheets differ at most in what's on their squares.
+pub spec fn have_one_shape(a: Sheet, b: Sheet) -> Bool {
+  a.length() == b.length() and a.depth() == b.depth() and a.rolls == b.rolls
 }
 
 // The sheets differ at most in how many touching layers of one kind they have.

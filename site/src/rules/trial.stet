@@ -6,8 +6,10 @@ import ./judging { matches }
 import ./layers { merged }
 import ./layout { Layout }
 import ./letters
-import ./sheet { Move, Refusal, Sheet, allows, is_step }
+import ./sheet { Move, Refusal, Sheet, allows, have_one_shape, is_covered, is_step }
 import ./solver { can_fill, has_order }
+
+part proofs/trial
 
 pub type Trial {
   pub readonly layout: Layout,

@@ -3,7 +3,7 @@ import extra/undo
 import ../rules/attempt { Attempt }
 import ../rules/menu { Order }
 import ../rules/sheet { Move, Refusal, Sheet, sheet_of }
-import ../rules/trial { Trial }
+import ../rules/trial { Trial, only_a_roll_can_be_stopped }
 import ./shop
 
 // The bench is idle, and out of sight, while a link is checked or if it's no good.
@@ -53,7 +53,13 @@ fn Work.step_to(edit self, take next: Job) { @history.record(replace(edit @job, 
 // filling may be in the way of a roll.
 fn replay(start: Job, earlier_moves: [Move]) -> Work {
   var resumed = Work(start)
-  for move in earlier_moves {
+  for done, move in earlier_moves {
+    invariant if start is :trial(first) {
+      resumed.job is :trial(now)
+        and now.layout == first.layout
+        and now.moves == first.moves + earlier_moves[..done]
+    }
+
     next = resumed.job.after(move) catch _ { break }
     resumed.step_to(next)
   }
@@ -66,6 +72,27 @@ fn resume(wanted: Order) -> Work {
 }
 
 fn resume_trial() -> Work { replay(:trial(Trial(shop.notes.layout())), shop.notes.moves) }
+
+fn refilled(begun: Trial, x: Int, y: Int) -> Work {
+  claim result.job is :trial(remade)
+    and remade.layout == begun.layout.with_next_filling(x, y)
+    and begun.moves.starts_with(remade.moves)
+
+  // No move is lost, unless the first that's lost is a roll with a filling on top.
+  claim if result.job is :trial(remade) and remade.moves.size < begun.moves.size {
+    begun.moves[remade.moves.size] == :roll and remade.sheet.has_exposed_filling()
+  }
+
+  redone = replay(:trial(Trial(begun.layout.with_next_filling(x, y))), begun.moves)
+  proof if redone.job is :trial(remade) and remade.moves.size < begun.moves.size {
+    only_a_roll_can_be_stopped(
+      begun.layout.sheet, begun.sheet, begun.moves, remade.layout.sheet, remade.sheet,
+      remade.moves.size,
+    )
+  }
+
+  redone
+}
 
 pub fn take_up(next: Order) { @work = resume(next) }
 pub fn take_up_trial() { @work = resume_trial() }
@@ -87,7 +114,7 @@ pub fn resize(length: Int, depth: Int) {
 
 pub fn change_filling(x: Int, y: Int) {
   begun = @trial else return
-  remade = replay(:trial(Trial(begun.layout.with_next_filling(x, y))), begun.moves)
+  remade = refilled(begun, x, y)
   change(it => it = copy remade)
 }
 
