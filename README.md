@@ -36,32 +36,44 @@ The order book lists each puzzle that was made or opened in this browser, once, 
 
 ## The rules
 
-These are **proved**, for every sheet, by the claims in site/src/rules, and for a change of filling in site/src/state/game.stet too.
+These are **proved**, for every sheet. The claims are in site/src/rules, and in site/src/state/game.stet for a change of filling.
+
+**Moves**
 
 - A fold puts each lifted stack, upside down, on the square that mirrors it across the line. The sheet has as many layers of each kind afterward as before.
 - A trim leaves exactly the squares on the other side of its line, as they were. Any inner line can be folded or trimmed along, from either side.
-- Rolling stretches every stack across two squares. It's refused while any filling lies on top, and otherwise only at the two limits. The reason that comes with a refusal is true.
-- No sheet is longer than 12 squares, or has been rolled more than 3 times. Each roll counts as one, and a fold or a trim leaves that count alone.
+- No sheet is longer than 12 squares, or has been rolled more than 3 times. Only a roll adds to the count of rolls, and no move lowers it.
+- Rolling stretches every stack across two squares. It's refused exactly when a filling lies on top or it would break one of those two limits, and the reason given is true.
+- The moves that are counted always lead legally from the order's first sheet to the one on the bench, whatever was in storage. Each move adds one.
+
+**Judging and scores**
+
 - A slice is accepted exactly when it has the order's stacks, read from one end or the other. Touching layers of one kind count as one, and every other layer counts.
-- A stack gets a tick exactly when it's as ordered, going by a face with the fewest crosses. "2 wrong" is the number of those crosses, and "3 too long" or "1 too short" is the difference in length.
-- If any slice matches the order, the knife goes through one that does, and the pastry is accepted. Otherwise it isn't.
-- The moves that are counted are always a legal way from the order's first sheet to the one on the bench, whatever was in storage. Each move adds one.
-- Keeping a half-made pastry records exactly its moves. Neither that nor clearing it changes another order's.
-- A hinted move begins a shortest way to fill the order, and the hint has that way's length. A hint says to bake exactly when a slice matches.
-- Each day's special can be filled in par, and in no fewer moves.
-- The search accepts a home-made order exactly when its first sheet hasn't got the slice, and five moves or fewer can make it. Its par is then from 1 to 5, and it can be filled in par and in no fewer moves. Its first sheet is always one that the kitchen can lay out.
-- Such an order comes with a shortest way. At its first sheet, and while the moves made are that way's, a hint gives the next of them, and never gives up.
-- The kitchen allows the usual moves, and refuses a sixth. It refuses a row for being in the first sheet exactly when it is. A row that it accepts can be made in no more moves than the maker's.
-- Changing a filling changes that square of the first sheet, and no other. The maker's moves are made again on the new sheet, in order. All are kept, unless one is a roll with a filling on top, and then exactly those before it are.
-- Two home-made orders have the same id, under which scores and half-made pastries are saved, exactly when they have the same first sheet and the same slice, read from either end.
-- The list of home-made orders has each id once. Adding one puts it first, and neither that nor removing one disturbs the others.
+- A stack gets a tick exactly when it's as ordered, with the order read from whichever end gives fewer crosses. "2 wrong" is the number of crosses, and "3 too long" or "1 too short" is the difference in length.
+- A pastry is accepted exactly when one of its slices matches the order, and the knife then goes through one that does.
 - Par or better earns three stars, up to two more moves earn two, and any more earn one. Recording a score keeps the better of the old and the new, and changes no other order's.
+- Keeping a half-made pastry records exactly its moves. Keeping or clearing one never changes another order's.
+
+**Hints and par**
+
+- A hinted move begins a shortest way to fill the order from there, and the hint counts that way's moves correctly. A hint says to bake exactly when a slice matches.
+- A home-made order's hints never give up at the start, or while you've made only the moves that they gave. Anywhere else, and in the book and the specials, it's only tested that a hint finds a move.
+- A special or a home-made order can be filled in par, and in no fewer moves. For the book's fifteen orders, that's only tested.
+
+**The kitchen and home-made orders**
+
+- The kitchen allows the usual moves, and refuses a sixth.
+- Changing a filling changes that square of the first sheet, and no other. The maker's moves are all made again, in order, unless a roll would now meet a filling on top. Then just that roll and the moves after it are dropped.
+- A maker is told that the first sheet already has their slice exactly when it does. If the slice is accepted, its par is no more than the moves that they made.
+- A sheet and a slice make a home-made order exactly when the kitchen could lay out that sheet, and the slice takes from one to five moves. Reading them from a link is only tested.
+- Two home-made orders have the same id exactly when they have the same first sheet and the same slice, read from either end. Scores and half-made pastries are saved under that id.
+- The list of home-made orders has each id once. Adding one puts it first, and adding or removing one leaves the others as they were.
 
 One more is proved of the whole page, in site/src/app.stet. It assumes Stet's experimental model of how pages run.
 
 - A score is recorded only for a pastry that has its order inside, under that order's id, and with that pastry's count of moves.
 
-**Where the proofs stop.** They're about the answers that the rules give, and not about what's drawn or what the browser stores. Working out a move's sheet is proved never to panic. That the rest never panics, and that the search and the drawing up of a special come to an end, is only tested. Both of those, and the search for a home-made order's par, check at run time that no move of theirs is refused.
+**Where the proofs stop.** They cover the answers that the rules give. They don't cover which rule a button or a drag calls, what's drawn, or what the browser stores and gives back. Making a move on a sheet is proved never to panic. That the rest never panics, and that finding a hint, a par or a special comes to an end, is only tested. Each of those three checks, as it runs, that none of its moves is refused.
 
 These are **only tested** too.
 
@@ -70,7 +82,7 @@ These are **only tested** too.
 - An address keeps its puzzle. The book, every special of 2027 and a few other dates are held to fixed values.
 - Reading a home-made order's link and its name, and that the page opens only what the search accepted. Some links and an id are held to fixed values, one link is cut short at every place, and 60 random orders' pars are compared with the plain version. That no id is shared with the book or a special is tested too.
 - Laying out a sheet, that the kitchen's work survives a reload, and that making or opening an order lists it and changes no score. Tests make orders by mouse, keyboard and touch. A script opens the slowest links in the built page, and checks that it shows that it's working and keeps answering (site/test/long_search.py).
-- Which filling a press gives, and what the page does with the moves that were made again: showing and saving them, Undo, and the notice of any that were dropped. Six random sessions of 40 steps compare the kitchen with the plain version (views/kitchen.tests). Other tests check that the chosen row, the name and the focus stay, and that no order, score or half-made pastry changes.
+- Which square a press changes and which filling it gives, and what the page does with the moves that were made again: showing and saving them, Undo, and the notice of any that were dropped. Six random sessions of 40 steps compare the kitchen with the plain version (views/kitchen.tests). Other tests check that the chosen row, the name and the focus stay, and that no order, score or half-made pastry changes.
 - That the arrows are in the picture and apart, on sheets of every length and depth, and are 24 px across on a phone.
 - Which sheet Undo, Redo and Start over bring back, that a half-made pastry is saved and comes back, and that a score that's earned is saved, kept and added to the total. Eight random sessions of 50 steps compare the page with a model after every step (state/game.tests), and other tests save from two tabs, or over damaged text.
 - That an order card shows its own order's best score, and agrees with the book. The random sessions read the card too, and other tests cover specials, old scores and a phone's screen (views/order_card.tests).
