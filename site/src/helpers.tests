@@ -137,6 +137,15 @@ pub fn lay_out(tab: BrowserTab, letters: Str) {
   }
 }
 
+pub const name_field = "Name, up to 30 characters"
+
+pub fn radio(row: Int) -> Text { css(".choice:nth-of-type({row + 1}) input") }
+
+pub fn finish(tab: BrowserTab) {
+  tab.click("Finish the order")
+  wait(100ms)
+}
+
 pub const rye_sheet = "db dc da / d d d / d d d"
 pub const hardest_sheet = "da da da db dc / db da da da db / da db db da db"
 

@@ -1,23 +1,16 @@
 import json
 import test_tabs { BrowserTab, css, open_blank_tab, open_tab, wait }
 import ../helpers {
-  bake, best_on_card, diagram, follow, inside, lay_out, listed, moves, name_on_card, open_muted,
-  par_on_card, play, rye_link, rye_moves, rye_name, rye_sheet, slices, total,
+  bake, best_on_card, diagram, finish, follow, inside, lay_out, listed, moves, name_field, name_on_card, open_muted,
+  par_on_card, play, radio, rye_link, rye_moves, rye_name, rye_sheet, slices, total,
 }
 import ../rules/shelf { Shelf }
 
 with test_tabs
 
-const name_field = "Name, up to 30 characters"
 const rye_slice = "dbd dbd dcd dcd dad dad"
 
-fn radio(row: Int) -> Text { css(".choice:nth-of-type({row + 1}) input") }
 fn finding(tab: BrowserTab) -> Text { tab.texts(css(".finding")).join("") }
-
-fn finish(tab: BrowserTab) {
-  tab.click("Finish the order")
-  wait(100ms)
-}
 
 fn open_as_friend(link: Str) -> BrowserTab {
   query = link.cut_text("/?").1 else panic("the link has no query")
