@@ -1,4 +1,5 @@
 // The kitchen, when it's open in several tabs of one browser.
+import random { Rng }
 import test_tabs { BrowserTab, css, open_blank_tab }
 import ../helpers {
   diagram, finish, lay_out, listed, moves, name_field, name_on_card, open_muted, par_on_card, play,
@@ -62,4 +63,82 @@ test "work that was saved before tabs had their own still comes back" {
   )
   tab.visit("/?kitchen")
   expect work_in(tab) == "dcbd d / dad dc | 1 move | Slice B | Old"
+}
+
+fn square(x: Int, y: Int) -> Text { css(".line:nth-child({y + 1}) .square:nth-child({x + 2})") }
+
+// The same as `work_in`, with the first sheet too.
+fn all_in(tab: BrowserTab) -> Text {
+  (count, depth) = (tab.count(css(".square")), tab.count(css(".line")))
+  squares = List.filled_by(count, i => tab.name_of(square(i / depth, i % depth)))
+  "{work_in(tab)} | {squares.join(", ")}"
+}
+
+// Does one of the things that a maker can, which may turn out to change nothing.
+fn work_at_random(tab: BrowserTab, edit rng: Rng) {
+  match rng.below(8) {
+    0 => tab.click(square(rng.below(2), rng.below(2)))
+    1 => tab.click(["2 squares long", "3 squares long", "2 rows deep", "3 rows deep"][rng.below(4)])
+    2 => tab.click(radio(rng.below(tab.count(css(".choice")))))
+    3 => tab.type(name_field, ["", "Twist", "Other"][rng.below(3)])
+    4 => {
+      button = ["Undo", "Redo", "Start over"][rng.below(3)]
+      if tab.is_enabled(button) { tab.click(button) }
+    }
+    5 => {
+      finish(tab)
+      if tab.is_visible("Close") { tab.click("Close") }
+    }
+    else => {
+      move = ["Fold over the left column", "Fold over the back row"][rng.below(2)]
+      play(tab, [if tab.is_visible(move) { move } else { "Roll" }])
+    }
+  }
+}
+
+fn leave_and_come_back(tab: BrowserTab, edit rng: Rng) {
+  match rng.below(3) {
+    0 => tab.reload()
+    1 => play(tab, ["Today's special", "Make an order"])
+    else => {
+      tab.visit("/?order=baton")
+      tab.click("Make an order")
+    }
+  }
+}
+
+test "a kitchen changes only by what's done in its own tab, and starts as the one last changed" {
+  set_time_limit(300s)
+  var rng = random.new(each(0..6))
+  var tabs = List.filled_by(3, _ => open_muted("/"))
+
+  // What each tab's kitchen should show, or none if it hasn't been opened.
+  var expected = List.filled<Text?>(3, none)
+  var latest = all_in(open_muted("/?kitchen", browser: "unused"))
+  for _ in 0..40 {
+    at = rng.below(3)
+    if expected[at] is none {
+      tabs[at].click("Make an order")
+      expected[at] = latest
+    } else {
+      match rng.below(8) {
+        0 => {
+          tabs[at].close()
+          tabs[at] = open_muted("/")
+          expected[at] = none
+        }
+        1..=2 => leave_and_come_back(tabs[at], edit rng)
+        else => {
+          work_at_random(tabs[at], edit rng)
+          now = all_in(tabs[at])
+          if now != expected[at] { latest = now }
+          expected[at] = now
+        }
+      }
+    }
+
+    for i, tab in tabs {
+      if expected[i] is some(work) { expect all_in(tab) == work }
+    }
+  }
 }
