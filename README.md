@@ -22,11 +22,13 @@ Par is the fewest moves possible, and earns three stars. Up to two more moves ea
 **Make an order** opens the kitchen, where you invent an order for a friend.
 
 - Lay out a first sheet, 2 to 5 squares long and 2 or 3 deep. Each square is plain dough, or has one filling on top.
-- Fold, trim and roll it, in up to five moves. There's no Hint or Bake, and the work survives a reload.
+- Fold, trim and roll it, in up to five moves. There's no Hint or Bake.
 - Press a square to change its filling, and your moves are made again on the new first sheet, at once and in the same order. The chosen row and the name stay. Changing the sheet's length or depth clears the moves.
 - A filling still can't be rolled while it lies on top. If the new one would be, only the moves before that roll are made again, and the bench says how many were dropped.
 - Choose a row that the first sheet doesn't already have, and give it a name of up to 30 characters. A blank one becomes "Home-Made Pastry".
 - You get the order's card and a link. Par is the fewest moves possible, and you're told if that's fewer than you made.
+
+Each tab keeps its own first sheet, moves, chosen row and name, through a reload or a visit to an order, and nothing that's done in another tab changes them. A tab that opens the kitchen for the first time starts from the work that was last changed in any tab, all of it from that one tab, so the latest work outlasts closing the browser. Scores, half-made pastries and the list of home-made orders are shared by every tab.
 
 The link holds the first sheet, the slice and the name, and never the moves or par. It keeps its puzzle for good. If the kitchen couldn't have made its order, the page says so and offers the book, and saves nothing.
 
@@ -82,6 +84,7 @@ These are **only tested** too.
 - An address keeps its puzzle. The book, every special of 2027 and a few other dates are held to fixed values.
 - Reading a home-made order's link and its name, and that the page opens only what the search accepted. Some links and an id are held to fixed values, one link is cut short at every place, and 60 random orders' pars are compared with the plain version. That no id is shared with the book or a special is tested too.
 - Laying out a sheet, that the kitchen's work survives a reload, and that making or opening an order lists it and changes no score. Tests make orders by mouse, keyboard and touch. A script opens the slowest links in the built page, and checks that it shows that it's working and keeps answering (site/test/long_search.py).
+- That each tab keeps its own work in the kitchen, and which work a new tab starts from. In six random sessions of 40 steps, three tabs work, reload, leave and close (state/tabs.tests).
 - Which square a press changes and which filling it gives, and what the page does with the moves that were made again: showing and saving them, Undo, and the notice of any that were dropped. Six random sessions of 40 steps compare the kitchen with the plain version (views/kitchen.tests). Other tests check that the chosen row, the name and the focus stay, and that no order, score or half-made pastry changes.
 - That the arrows are in the picture and apart, on sheets of every length and depth, and are 24 px across on a phone.
 - Which sheet Undo, Redo and Start over bring back, that a half-made pastry is saved and comes back, and that a score that's earned is saved, kept and added to the total. Eight random sessions of 50 steps compare the page with a model after every step (state/game.tests), and other tests save from two tabs, or over damaged text.
@@ -111,6 +114,7 @@ The sounds are played in a test, but nobody has listened to them.
 - A name's characters are counted as a reader would, so an emoji or an accented letter is one. A longer name is refused, with the reason, and isn't cut short. The field is emptied once the order is made, and the layout and the moves stay.
 - **An open question for the owner.** When a new filling stops a roll, the brief's rule wins over keeping the moves. The later moves go with the roll, since their lines were the rolled sheet's. They don't come back if the square is made plain again. The bench's notice stays through further presses of squares, so that a double press can't hide it. Should the dropped moves be kept, to be tried again at the next press?
 - Undo can't take back a change of filling or of size. After a change of filling, it takes back each move that was made again, but Redo and anything before a Start over have gone. A resized sheet keeps the squares that still fit. If a move takes away the chosen row's letter, slice A is chosen, until that move is undone or dropped.
+- Opening the kitchen, reloading it, or a press that changes nothing doesn't make a tab's work the latest. Emptying the name as an order is made does. A tab that the browser duplicates or restores comes with that tab's work.
 - Closing the dialog while par is being worked out makes no order. Reloading a home-made order, or going Back to it, counts as opening it, so it's listed again.
 - Under a high-contrast theme, the layers keep their colors, and a hinted arrow or Roll is still lit.
 - One entry that's damaged by hand makes all the saved scores unreadable, and the page then opens as if there were none. The same goes for half-made pastries, the list of home-made orders and the kitchen's work. The page never writes such an entry. At the next save, the unread text is copied within the browser's local storage, from `scores` to `scores.unread`, or from `drafts` to `drafts.unread`, and likewise for `home-made` and `kitchen`. If that key is taken, a later text goes under `scores.unread.2` or `drafts.unread.2`, and so on.

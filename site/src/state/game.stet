@@ -95,8 +95,12 @@ fn refilled(begun: Trial, x: Int, y: Int) -> Work {
 }
 
 pub fn take_up(next: Order) { @work = resume(next) }
-pub fn take_up_trial() { @work = resume_trial() }
 pub fn put_away() { @work = Work(:idle) }
+
+pub fn take_up_trial() {
+  shop.adopt_notes()
+  @work = resume_trial()
+}
 
 // Every change to the pastry goes through here, so that it's saved.
 fn change(make_change: fn(edit Work)) {

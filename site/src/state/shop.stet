@@ -29,12 +29,29 @@ pub live listed = @saved_shelf.value.entries
 pub fn list(entry: Entry) { @saved_shelf.change(it => it.put(entry)) }
 pub fn unlist(id: Text) { @saved_shelf.change(it => it.remove(id)) }
 
-live saved_notes = storage.slot("kitchen", Notes {})
-pub live notes = @saved_notes.value
+// Each tab has its own work in the kitchen. The work that was last changed in any tab is kept too,
+// for a tab that has none yet. Only that can report a failed save, since a tab saves its own before
+// anything has changed.
+live own_notes = storage.slot("kitchen-in-tab", Notes {}, area: :session, shows_notice: false)
+live latest_notes = storage.slot("kitchen", Notes {})
+pub live notes = @own_notes.found else @latest_notes.value
 
-pub fn keep_trial(trial: Trial) { @saved_notes.change(it => it.keep(trial)) }
-pub fn keep_row(row: Size) { @saved_notes.change(it => it.row = row) }
-pub fn keep_name(name: Text) { @saved_notes.change(it => it.name = copy name) }
+// From here on, no other tab's work reaches this one.
+pub fn adopt_notes() {
+  if @own_notes.found is none { @own_notes.set(@notes) }
+}
+
+fn change_notes(make_change: fn(edit Notes)) {
+  var changed = copy @notes
+  make_change(edit changed)
+  if changed == @notes { return }
+  @own_notes.set(changed)
+  @latest_notes.set(changed)
+}
+
+pub fn keep_trial(trial: Trial) { change_notes(it => it.keep(trial)) }
+pub fn keep_row(row: Size) { change_notes(it => it.row = row) }
+pub fn keep_name(name: Text) { change_notes(it => it.name = copy name) }
 
 pub const kitchen_address: Href = "?kitchen"
 

@@ -65,6 +65,24 @@ test "work that was saved before tabs had their own still comes back" {
   expect work_in(tab) == "dcbd d / dad dc | 1 move | Slice B | Old"
 }
 
+test "a tab whose work can't be saved still keeps it from other tabs, and says so" {
+  (first, second) = work_in_two_tabs()
+  first.set_storage_full(true)
+  play(first, ["Undo", radio(1)])
+  expect first.has_text(css("body"), "couldn't be saved")
+  first.set_storage_full(false)
+  second.type(name_field, "Another")
+  play(first, ["Today's special", "Make an order"])
+  expect work_in(first) == "db dc d / da d dc | 0 moves | Slice B | Twist"
+}
+
+test "opening the kitchen isn't a change, so it's never one that couldn't be saved" {
+  tab = open_muted("/")
+  tab.set_storage_full(true)
+  play(tab, ["Make an order"])
+  expect not tab.has_text(css("body"), "couldn't be saved")
+}
+
 fn square(x: Int, y: Int) -> Text { css(".line:nth-child({y + 1}) .square:nth-child({x + 2})") }
 
 // The same as `work_in`, with the first sheet too.
