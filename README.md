@@ -84,7 +84,7 @@ These are **only tested** too.
 - An address keeps its puzzle. The book, every special of 2027 and a few other dates are held to fixed values.
 - Reading a home-made order's link and its name, and that the page opens only what the search accepted. Some links and an id are held to fixed values, one link is cut short at every place, and 60 random orders' pars are compared with the plain version. That no id is shared with the book or a special is tested too.
 - Laying out a sheet, that the kitchen's work survives a reload, and that making or opening an order lists it and changes no score. Tests make orders by mouse, keyboard and touch. A script opens the slowest links in the built page, and checks that it shows that it's working and keeps answering (site/test/long_search.py).
-- That each tab keeps its own work in the kitchen, and which work a new tab starts from. In six random sessions of 40 steps, three tabs work, reload, leave and close (state/tabs.tests).
+- That each tab keeps its own work in the kitchen, and which work a new tab starts from. In six random sessions of 40 steps, three tabs work, reload, leave and close (state/tabs.tests). A script checks that Back brings up the tab's latest work (site/test/going_back.py).
 - Which square a press changes and which filling it gives, and what the page does with the moves that were made again: showing and saving them, Undo, and the notice of any that were dropped. Six random sessions of 40 steps compare the kitchen with the plain version (views/kitchen.tests). Other tests check that the chosen row, the name and the focus stay, and that no order, score or half-made pastry changes.
 - That the arrows are in the picture and apart, on sheets of every length and depth, and are 24 px across on a phone.
 - Which sheet Undo, Redo and Start over bring back, that a half-made pastry is saved and comes back, and that a score that's earned is saved, kept and added to the total. Eight random sessions of 50 steps compare the page with a model after every step (state/game.tests), and other tests save from two tabs, or over damaged text.

@@ -37,11 +37,20 @@ task follow_address {
       clear_bench()
       await links.open(link)
     }
-    :kitchen => {
-      clear_bench()
-      game.take_up_trial()
-    }
+    :kitchen => open_kitchen()
   }
+}
+
+// Back can restore a page just as it was left, though its tab has worked in the kitchen since.
+task follow_notes {
+  restart on shop.notes
+
+  if game.trial is some(trial) and not shop.notes.are_of(trial) { open_kitchen() }
+}
+
+fn open_kitchen() {
+  clear_bench()
+  game.take_up_trial()
 }
 
 fn open_order(id: Str) {

@@ -68,6 +68,10 @@ pub Notes is Json
 
 pub fn Notes.layout(self) -> Layout { letters.read_layout(@sheet) else Layout.plain() }
 
+pub fn Notes.are_of(self, trial: Trial) -> Bool {
+  @layout() == trial.layout and @moves == trial.moves
+}
+
 pub fn Notes.keep(edit self, trial: Trial) {
   @sheet = letters.write_layout(trial.layout)
   @moves = trial.moves

@@ -1,8 +1,9 @@
 import json
 import test_tabs { BrowserTab, css, open_blank_tab, open_tab, wait }
 import ../helpers {
-  bake, best_on_card, diagram, finish, follow, inside, lay_out, listed, moves, name_field, name_on_card, open_muted,
-  par_on_card, play, radio, rye_link, rye_moves, rye_name, rye_sheet, slices, total,
+  bake, best_on_card, diagram, finish, follow, inside, lay_out, listed, moves, name_field,
+  name_on_card, open_muted, par_on_card, play, radio, rye_link, rye_moves, rye_name, rye_sheet,
+  slices, total,
 }
 import ../rules/shelf { Shelf }
 
