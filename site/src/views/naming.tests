@@ -1,8 +1,12 @@
 // The name that a home-made order gets when it's finished.
+import json
+import random
 import test_tabs { BrowserTab, css, wait }
 import ../helpers {
   finish, follow, lay_out, listed, name_field, name_on_card, open_muted, play, radio,
 }
+import ../rules/home_made { Link }
+import ../rules/shelf { Entry, Shelf }
 
 with test_tabs
 
@@ -55,4 +59,66 @@ test "a name of spaces keeps the name of the same puzzle, read from the other en
   expect tab.attribute("Play it", "href")?.ends_with("&name=Pair&v=1") == true
   tab.click("Close")
   expect listed(tab) == ["Pair | dcd dbd |  | Par 1"]
+}
+
+// This takes no time, unlike opening a link, so it can land while par is being worked out.
+fn list_from_another_tab(tab: BrowserTab, slice: Str, name: Str) {
+  design = Link { sheet: "db-d_dc-d_da-d", slice, name }.design() else panic("not a design")
+  var shelf = json.decode<Shelf>(tab.stored(:local, "home-made") else "\{}")
+  shelf.put(Entry.of(design, 1))
+  tab.store(:local, "home-made", json.encode(shelf))
+}
+
+// Each row of the kitchen's sheet is a puzzle, and `names` has those that should be listed.
+test "only a typed name or a link renames a listed order, whatever another tab does meanwhile" {
+  set_time_limit(300s)
+  (maker, other) = (open_muted("/"), open_muted("/"))
+  lay_out(maker, "db d / dc d / da d")
+  play(maker, ["Fold over the left column"])
+  var rng = random.new(each(0..4)), names = Map<Text, Text>()
+  for step in 0..15 {
+    row = rng.below(3)
+    slice = ["dbd", "dcd", "dad"][row]
+    is_named = rng.below(3) == 0
+    choices: List<Text> = if is_named {
+      ["Typed{step}", "Home-Made Pastry"]
+    } else {
+      ["", " \u{3000}"]
+    }
+
+    typed = choices[rng.below(2)]
+    maker.click(radio(row))
+    maker.type(name_field, typed)
+    suggested = suggestion(maker)
+    was_listed_as = "{names.get(slice) else "Home-Made Pastry"}"
+
+    maker.click("Finish the order")
+    if rng.below(4) == 0 {
+      list_from_another_tab(maker, slice, "Late{step}")
+      names[slice] = "Late{step}"
+    }
+
+    expect maker.count(css(".spinner")) == 1
+    wait(100ms)
+    if is_named { names[slice] = typed }
+    name = "{names.get_or_insert(slice, "Home-Made Pastry")}"
+    expect name_on_card(maker) == name and suggested == was_listed_as
+    expect maker.value("Link").ends_with("&name={name.replace(" ", "%20")}&v=1")
+    maker.click("Close")
+
+    match rng.below(4) {
+      0 => {
+        play(other, ["Order book", css(".home-made li:first-child button"), "Close"])
+        _ = names.swap_remove(slice)
+      }
+      1 => {
+        follow(other, "/?sheet=db-d_dc-d_da-d&slice={slice}&name=Linked{step}&v=1")
+        names[slice] = "Linked{step}"
+      }
+      else => {}
+    }
+
+    entries = names.map((it, called) => "{called} | {it} |  | Par 1")
+    expect listed(other).sorted() == entries.sorted()
+  }
 }
