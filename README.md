@@ -25,7 +25,7 @@ Par is the fewest moves possible, and earns three stars. Up to two more moves ea
 - Fold, trim and roll it, in up to five moves. There's no Hint or Bake.
 - Press a square to change its filling, and your moves are made again on the new first sheet, at once and in the same order. The chosen row and the name stay. Changing the sheet's length or depth clears the moves.
 - A filling still can't be rolled while it lies on top. If the new one would be, only the moves before that roll are made again, and the bench says how many were dropped.
-- Choose a row that the first sheet doesn't already have, and give it a name of up to 30 characters. A blank one becomes "Home-Made Pastry".
+- Choose a row that the first sheet doesn't already have, and give it a name of up to 30 characters. If you leave it blank, a puzzle that's in the list keeps its listed name, and any other becomes "Home-Made Pastry". The empty field suggests the name that it would get.
 - You get the order's card and a link. Par is the fewest moves possible, and you're told if that's fewer than you made.
 
 Each tab keeps its own first sheet, moves, chosen row and name, through a reload or a visit to an order, and nothing that's done in another tab changes them. A tab that opens the kitchen for the first time starts from the work that was last changed in any tab, all of it from that one tab, so the latest work outlasts closing the browser. Scores, half-made pastries and the list of home-made orders are shared by every tab.
@@ -34,7 +34,7 @@ The link holds the first sheet, the slice and the name, and never the moves or p
 
 A home-made order is played like any other. Its hints never give up at the first sheet, or while you follow them from there. Two are the same puzzle if they have the same first sheet and the same slice, read from either end. They then share a best score and a half-made pastry, and otherwise nothing. None shares with the book or a special, or counts toward the total.
 
-The order book lists each puzzle that was made or opened in this browser, once, under its latest name, with the latest first. Removing one keeps its score, and its link still works.
+The order book lists each puzzle that was made or opened in this browser, once, under its latest name, with the latest first. A typed name renames a puzzle, and so does opening a link. Finishing with a blank name never does. Removing one keeps its score, and its link still works.
 
 ## The rules
 
@@ -70,6 +70,7 @@ These are **proved**, for every sheet. The claims are in site/src/rules, and in 
 - A sheet and a slice make a home-made order exactly when the kitchen could lay out that sheet, and the slice takes from one to five moves. Reading them from a link is only tested.
 - Two home-made orders have the same id exactly when they have the same first sheet and the same slice, read from either end. Scores and half-made pastries are saved under that id.
 - The list of home-made orders has each id once. Adding one puts it first, and adding or removing one leaves the others as they were.
+- Listing a finished order with no name renames nothing in the list, unless a saved name was damaged by hand. A puzzle that wasn't listed is then "Home-Made Pastry", and one that's given a name gets that name. Telling whether the field was blank is only tested.
 
 One more is proved of the whole page, in site/src/app.stet. It assumes Stet's experimental model of how pages run.
 
@@ -85,6 +86,7 @@ These are **only tested** too.
 - Reading a home-made order's link and its name, and that the page opens only what the search accepted. Some links and an id are held to fixed values, one link is cut short at every place, and 60 random orders' pars are compared with the plain version. That no id is shared with the book or a special is tested too.
 - Laying out a sheet, that the kitchen's work survives a reload, and that making or opening an order lists it and changes no score. Tests make orders by mouse, keyboard and touch. A script opens the slowest links in the built page, and checks that it shows that it's working and keeps answering (site/test/long_search.py).
 - That each tab keeps its own work in the kitchen, and which work a new tab starts from. In six random sessions of 40 steps, three tabs work, reload, leave and close (state/tabs.tests). A script checks that Back brings up the tab's latest work (site/test/going_back.py).
+- That the field's suggestion, the card and the link have the name that's listed. Four random sessions finish orders while another tab opens, removes and renames them (views/naming.tests).
 - Which square a press changes and which filling it gives, and what the page does with the moves that were made again: showing and saving them, Undo, and the notice of any that were dropped. Six random sessions of 40 steps compare the kitchen with the plain version (views/kitchen.tests). Other tests check that the chosen row, the name and the focus stay, and that no order, score or half-made pastry changes.
 - That the arrows are in the picture and apart, on sheets of every length and depth, and are 24 px across on a phone.
 - Which sheet Undo, Redo and Start over bring back, that a half-made pastry is saved and comes back, and that a score that's earned is saved, kept and added to the total. Eight random sessions of 50 steps compare the page with a model after every step (state/game.tests), and other tests save from two tabs, or over damaged text.
@@ -111,7 +113,7 @@ The sounds are played in a test, but nobody has listened to them.
 - A hint gives up after looking at about 20,000 sheets, or two moves further ahead than par. It then suggests Undo, though a longer way may exist, since going back can bring three stars within reach again. In a home-made order, that happens only once you've left the hints' way.
 - The kitchen is at `?kitchen`. A home-made order's link is like `?sheet=db-d_d-d&slice=dbd&name=Bun&v=1`, and ends with its version, so one that's cut short is no good. A link that's edited into another order that the kitchen could make opens that order. An address with `order=` in it means what it always did.
 - Par is worked out again whenever a link is opened, which takes up to about two seconds on a desktop. The list shows the par that was found last time.
-- A name's characters are counted as a reader would, so an emoji or an accented letter is one. A longer name is refused, with the reason, and isn't cut short. The field is emptied once the order is made, and the layout and the moves stay.
+- A name's characters are counted as a reader would, so an emoji or an accented letter is one. A longer name is refused, with the reason, and isn't cut short. A name of only spaces is blank. The field is emptied once the order is made, and the layout and the moves stay.
 - **An open question for the owner.** When a new filling stops a roll, the brief's rule wins over keeping the moves. The later moves go with the roll, since their lines were the rolled sheet's. They don't come back if the square is made plain again. The bench's notice stays through further presses of squares, so that a double press can't hide it. Should the dropped moves be kept, to be tried again at the next press?
 - Undo can't take back a change of filling or of size. After a change of filling, it takes back each move that was made again, but Redo and anything before a Start over have gone. A resized sheet keeps the squares that still fit. If a move takes away the chosen row's letter, slice A is chosen, until that move is undone or dropped.
 - Opening the kitchen, reloading it, or a press that changes nothing doesn't make a tab's work the latest. Emptying the name as an order is made does. A tab that the browser duplicates or restores comes with that tab's work.

@@ -26,9 +26,11 @@ pub data Design { layout: Layout, slice: Row, name: Text }
 pub data Link { sheet: Text, slice: Text, name: Text }
 pub Link is Json
 
+pub fn is_named(typed: Str) -> Bool { not unicode.trim(typed).is_empty() }
+
 // Returns none if it's too long, or has a line break, which the name's field can't hold.
 pub fn name_from(typed: Str) -> Text? {
-  if unicode.trim(typed).is_empty() { return default_name }
+  if not is_named(typed) { return default_name }
   if typed.has('\n') or typed.has('\r') { return none }
   if unicode.grapheme_count(typed) > max_name_length { return none }
   typed

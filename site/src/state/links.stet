@@ -23,12 +23,15 @@ pub fn open(link: Link?) {
 }
 
 pub fn make(design: Design) -> Order {
+  is_named = home_made.is_named(shop.notes.name)
   order = await solve(design) else panic("the maker's own moves fill it")
-  shop.list(Entry.of(design, order.par))
+
+  // A blank name is settled only now, since another tab may have listed the puzzle meanwhile.
+  name = shop.list_made(Entry.of(design, order.par), is_named)
 
   // The name is used up, so that the next order doesn't take it by accident.
   shop.keep_name("")
-  order
+  Order { ..order, name }
 }
 
 pub fn to_share(link: Link) -> Text {

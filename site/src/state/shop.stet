@@ -28,6 +28,11 @@ pub live listed = @saved_shelf.value.entries
 
 pub fn list(entry: Entry) { @saved_shelf.change(it => it.put(entry)) }
 pub fn unlist(id: Text) { @saved_shelf.change(it => it.remove(id)) }
+pub fn name_for(id: Str) -> Text { @saved_shelf.value.name_for(id) }
+
+pub fn list_made(entry: Entry, is_named: Bool) -> Text {
+  @saved_shelf.change(it => it.put_made(entry, is_named))
+}
 
 // Each tab has its own work in the kitchen. The work that was last changed in any tab is kept too,
 // for a tab that has none yet. Only that can report a failed save, since a tab saves its own before

@@ -61,6 +61,15 @@ test "a name of spaces keeps the name of the same puzzle, read from the other en
   expect listed(tab) == ["Pair | dcd dbd |  | Par 1"]
 }
 
+test "a listed name that's been damaged by hand doesn't spoil a new link" {
+  tab = open_muted("/?kitchen")
+  play(tab, ["Roll"])
+  _ = finish_as(tab, "Long")
+  saved = tab.stored(:local, "home-made") else panic("nothing is listed")
+  tab.store(:local, "home-made", saved.replace("Long", "x".repeat(31)))
+  expect finish_as(tab, "").ends_with("&name=Home-Made%20Pastry&v=1")
+}
+
 // This takes no time, unlike opening a link, so it can land while par is being worked out.
 fn list_from_another_tab(tab: BrowserTab, slice: Str, name: Str) {
   design = Link { sheet: "db-d_dc-d_da-d", slice, name }.design() else panic("not a design")

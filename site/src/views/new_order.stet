@@ -1,6 +1,6 @@
 // The dialog that works out a new order's par, and then hands over its link.
 import icons { Icon }
-import ../rules/home_made { Design }
+import ../rules/home_made { Design, Link }
 import ../rules/menu { Order }
 import ../state/links
 import ../state/shop
@@ -10,16 +10,15 @@ import ./panel { Panel }
 // `moves` is how many the maker made.
 pub view NewOrder(design: Design, moves: Size, on.close) {
   var made: Order? = none
-  var link = links.to_share(design.link())
   var notice = ""
 
   // Closing the dialog stops this.
   task find_par { @made = await links.make(design) }
 
-  action copy_link() {
+  action copy_link(link: Link) {
     skip if running
 
-    @notice = if await Clipboard.write(@link) {
+    @notice = if await Clipboard.write(links.to_share(link)) {
       "Copied."
     } else {
       "This browser wouldn't copy it. Select the link, and copy it by hand."
@@ -39,13 +38,14 @@ pub view NewOrder(design: Design, moves: Size, on.close) {
       }
     </p>
     if @made is some(order) {
+      link = Link { ..design.link(), name: order.name }
       <div><OrderCard order={order}/></div>
-      <label>"Link" <input readonly value={@link}/></label>
+      <label>"Link" <input readonly value={links.to_share(link)}/></label>
       <div class="row">
-        <button class="primary" autofocus on.click={copy_link()}>
+        <button class="primary" autofocus on.click={copy_link(link)}>
           <Icon name={icons.link}/>"Copy link"
         </button>
-        <a class="button" href={shop.address_of(design.link())}>"Play it"</a>
+        <a class="button" href={shop.address_of(link)}>"Play it"</a>
         <span class="copied" role="status">{@notice}</span>
       </div>
     }

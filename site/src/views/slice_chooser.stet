@@ -43,7 +43,7 @@ pub view SliceChooser(trial: Trial) {
         <input
           dir="auto"
           autocomplete="off"
-          placeholder={home_made.default_name}
+          placeholder={suggested_name(trial, @chosen)}
           aria-invalid={@objection == :name_too_long}
           value={shop.notes.name}
           on.input={shop.keep_name(value)}
@@ -56,6 +56,11 @@ pub view SliceChooser(trial: Trial) {
   if @finished is some(design) {
     <NewOrder design={design} moves={trial.moves.size} on.close={@finished = none}/>
   }
+}
+
+fn suggested_name(trial: Trial, row: Int) -> Text {
+  design = trial.design(row, "") catch _ { return home_made.default_name }
+  shop.name_for(design.id())
 }
 
 fn explain(objection: Objection) -> Text {
