@@ -1,0 +1,80 @@
+// What can be seen and reached on a phone.
+import test_tabs { BoundingBox, BrowserTab, css, open_blank_tab, wait }
+import ../helpers { diagram, finish, lay_out, name_field, par_on_card, play, radio, slices }
+
+with test_tabs
+
+data Phone { tab: BrowserTab, width: F64, height: F64 }
+
+// Buttons are larger on a touch screen.
+fn open_phone(size: (Int, Int)) -> Phone {
+  tab = open_blank_tab()
+  tab.add_touch_screen()
+  tab.resize(size.0, size.1)
+  tab.store(:local, "muted", "true")
+  tab.visit("/")
+  Phone { tab, width: F64(size.0), height: F64(size.1) }
+}
+
+// Scrolling goes by whole pixels, so this allows for part of one.
+fn is_within(inner: BoundingBox, outer: BoundingBox) -> Bool {
+  outer.x - 0.6 <= inner.x
+    and inner.x + inner.width <= outer.x + outer.width + 0.6
+    and outer.y - 0.6 <= inner.y
+    and inner.y + inner.height <= outer.y + outer.height + 0.6
+}
+
+fn Phone.shows(self, target: Str) -> Bool {
+  is_within(@tab.bounding_box(target), BoundingBox {
+    x: 0.0,
+    y: 0.0,
+    width: @width,
+    height: @height,
+  })
+}
+
+// The wheel turns at the middle of the window, where there's no list that it could scroll instead.
+fn Phone.scroll_page(self, by: F64) { @tab.scroll_by(css("html"), 0.0, by) }
+
+// Scrolls the page alone to one of a list's slices, and says whether all of that can then be seen.
+fn Phone.can_reach(self, list: Str, slice: Str) -> Bool {
+  @scroll_page(@tab.bounding_box(slice).y - 10.0)
+  @shows(slice) and is_within(@tab.bounding_box(slice), @tab.bounding_box(list))
+}
+
+fn choice(row: Int) -> Text { css(".choice:nth-of-type({row + 1})") }
+
+const sideways = [(844, 390), (915, 412), (932, 430)]
+
+test "on a phone held sideways, another slice can be chosen after a refusal" {
+  set_time_limit(120s)
+  phone = open_phone(sideways[each(0..3)])
+  tab = phone.tab
+  lay_out(tab, "d d d / db dc da / d d d")
+  play(tab, ["Fold over the front row"])
+  finish(tab)
+  for row in 0..2 { expect phone.can_reach(css(".rows"), choice(row)) }
+  expect tab.has_text(css(".objection"), "The first sheet already has that slice")
+  tab.tap(choice(1))
+  finish(tab)
+  expect diagram(tab, ".order-card") == "dbd dcd dad" and par_on_card(tab) == "Par 1"
+}
+
+test "on a phone held sideways, each of three slices can be chosen, with or without a refusal" {
+  set_time_limit(120s)
+  phone = open_phone(sideways[each(0..3)])
+  tab = phone.tab
+  lay_out(tab, "db dc d / da d dc / d d d")
+  play(tab, ["Fold over the left column"])
+  expect slices(tab) == "dcbd d / dad dc / d d"
+  tab.type(name_field, "x".repeat(31))
+  for is_refused in [false, true] {
+    for row in [2, 1, 0] {
+      if is_refused { finish(tab) }
+      expect tab.count(css(".objection")) == if is_refused { 1 } else { 0 }
+      expect phone.can_reach(css(".rows"), choice(row))
+      tab.tap(choice(row))
+      expect tab.is_checked(radio(row))
+    }
+  }
+}
