@@ -78,3 +78,37 @@ test "on a phone held sideways, each of three slices can be chosen, with or with
     }
   }
 }
+
+// Each of these is tried both ways up.
+const screens = [(320, 568), (390, 664), (412, 915), (600, 960)]
+
+fn open_any_phone() -> Phone {
+  (short, long) = screens[each(0..screens.size)]
+  open_phone(each((short, long), (long, short)))
+}
+
+test "on any phone, scrolling the page alone reaches every slice, however tall" {
+  set_time_limit(120s)
+  phone = open_any_phone()
+  tab = phone.tab
+  lay_out(tab, "db dc da / dc da db / da db dc")
+  for _ in 0..2 {
+    play(tab, ["Fold over the left column"])
+    for row in 0..3 { expect phone.can_reach(css(".rows"), choice(row)) }
+  }
+
+  // The refusal comes beneath the button, which is pressed at the foot of the window.
+  tab.type(name_field, "x".repeat(31))
+  button = tab.bounding_box("Finish the order")
+  phone.scroll_page(button.y + button.height - phone.height)
+  finish(tab)
+  expect phone.shows(css(".objection"))
+  for row in 0..3 { expect phone.can_reach(css(".rows"), choice(row)) }
+
+  tab.type(name_field, "")
+  finish(tab)
+  play(tab, ["Play it", "Fold over the left column"])
+  for row in 1..=3 {
+    expect phone.can_reach(css(".inside"), css(".inside li:nth-child({row})"))
+  }
+}
