@@ -89,6 +89,7 @@ These are **only tested** too.
 - That the field's suggestion, the card and the link have the name that's listed. Four random sessions finish orders while another tab opens, removes and renames them (views/naming.tests).
 - Which square a press changes and which filling it gives, and what the page does with the moves that were made again: showing and saving them, Undo, and the notice of any that were dropped. Six random sessions of 40 steps compare the kitchen with the plain version (views/kitchen.tests). Other tests check that the chosen row, the name and the focus stay, and that no order, score or half-made pastry changes.
 - That the arrows are in the picture and apart, on sheets of every length and depth, and are 24 px across on a phone.
+- That every slice can be reached on a phone, on four screens both ways up and three more sideways (views/phone.tests).
 - Which sheet Undo, Redo and Start over bring back, that a half-made pastry is saved and comes back, and that a score that's earned is saved, kept and added to the total. Eight random sessions of 50 steps compare the page with a model after every step (state/game.tests), and other tests save from two tabs, or over damaged text.
 - That an order card shows its own order's best score, and agrees with the book. The random sessions read the card too, and other tests cover specials, old scores and a phone's screen (views/order_card.tests).
 - Which row is cut when none matches, and which order comes next.
@@ -105,6 +106,7 @@ The sounds are played in a test, but nobody has listened to them.
 - The bench is 12 squares long, and dough can be rolled 3 times. Without a limit, the layers could double for ever.
 - The bench shows how many rolls are left, even when there's no room for one. On a single square, the advice suggests only what can be done.
 - On a phone 390 px wide, every arrow is at least 24 px across, and none overlaps another. Where the lines are too close for that, the arrows fan out, and a thread leads from each line to its pair.
+- On a touch screen held either way, or in any window up to 640 px high, scrolling the page alone brings each slice into view, in the kitchen and in an order. A refusal to finish an order is scrolled into view.
 - A wrong pastry can be baked. It earns nothing, and goes back to the bench as it was.
 - A second press of the Roll button within half a second is taken for a double click. Of the shortcuts, only Undo and Redo repeat while they're held.
 - Undo goes back up to 1,000 steps, and can take back Start over.

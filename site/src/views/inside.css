@@ -30,3 +30,8 @@ p {
 }
 
 .perfect p { font-weight: 700; color: var(--leaf) }
+
+/* On a touch screen, or in a window too short for the list to scroll by itself, the page scrolls. */
+@media (pointer: coarse), (max-height: 40rem) {
+  .inside { align-self: start; padding-bottom: 1rem }
+}

@@ -32,3 +32,8 @@ b { flex: none; font-size: 0.75rem; color: var(--faded-ink) }
 .finish { display: grid; grid-template-columns: minmax(0, 1fr) auto; align-items: end; gap: 0.5rem }
 .finish label { font-size: 0.8rem }
 .objection { margin: 0; padding: 0.4rem 0.7rem; border-radius: 6px; background: var(--berry); color: var(--paper) }
+
+/* On a touch screen, or in a window too short for the list to scroll by itself, the page scrolls. */
+@media (pointer: coarse), (max-height: 40rem) {
+  .chooser { align-self: start; padding-bottom: 1rem }
+}

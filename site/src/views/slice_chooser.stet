@@ -22,6 +22,7 @@ pub view SliceChooser(trial: Trial) {
   fn finish() {
     @finished = trial.design(@chosen, shop.notes.name) catch reason {
       @objection = reason
+      Window.scroll_into_view("objection")
       return
     }
   }
@@ -51,7 +52,7 @@ pub view SliceChooser(trial: Trial) {
       </label>
       <button class="primary">"Finish the order"</button>
     </div>
-    if @objection is some(reason) { <p class="objection" role="alert">{explain(reason)}</p> }
+    if @objection is some(reason) { <p id="objection" class="objection" role="alert">{explain(reason)}</p> }
   </form>
   if @finished is some(design) {
     <NewOrder design={design} moves={trial.moves.size} on.close={@finished = none}/>
