@@ -74,6 +74,7 @@ test "the card says what becomes of the moves" {
   tab = open_muted("/?kitchen")
   expect tab.has_text(css(".layout"), "change its filling, and your moves are made again.")
   expect tab.has_text(css(".layout"), "Changing the size clears them.")
+  expect tab.has_text(css(".layout"), "A filling can stop a roll.")
 }
 
 const refilled_row = "dcd dcd dcd dcd dbad dbad"

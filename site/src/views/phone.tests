@@ -1,6 +1,6 @@
 // What can be seen and reached on a phone.
 import test_tabs { BoundingBox, BrowserTab, css, open_blank_tab, wait }
-import ../helpers { diagram, finish, lay_out, name_field, par_on_card, play, radio, slices }
+import ../helpers { diagram, finish, lay_out, moves, name_field, par_on_card, play, radio, slices }
 
 with test_tabs
 
@@ -24,14 +24,11 @@ fn is_within(inner: BoundingBox, outer: BoundingBox) -> Bool {
     and inner.y + inner.height <= outer.y + outer.height + 0.6
 }
 
-fn Phone.shows(self, target: Str) -> Bool {
-  is_within(@tab.bounding_box(target), BoundingBox {
-    x: 0.0,
-    y: 0.0,
-    width: @width,
-    height: @height,
-  })
+fn Phone.window(self) -> BoundingBox {
+  BoundingBox { x: 0.0, y: 0.0, width: @width, height: @height }
 }
+
+fn Phone.shows(self, target: Str) -> Bool { is_within(@tab.bounding_box(target), @window()) }
 
 // The wheel turns at the middle of the window, where there's no list that it could scroll instead.
 fn Phone.scroll_page(self, by: F64) { @tab.scroll_by(css("html"), 0.0, by) }
@@ -110,5 +107,41 @@ test "on any phone, scrolling the page alone reaches every slice, however tall" 
   play(tab, ["Play it", "Fold over the left column"])
   for row in 1..=3 {
     expect phone.can_reach(css(".inside"), css(".inside li:nth-child({row})"))
+  }
+}
+
+// Taps a square, which should leave the notice of a loss in sight, and every square where it was.
+fn Phone.tap_and_expect_notice(self, square: Str, words: Str) {
+  squares = @tab.bounding_boxes(css(".square"))
+  @tab.tap(square)
+  notices =
+    @tab.bounding_boxes(css("p", text: "The new filling would stick to the pin, so {words}"))
+  expect notices.any(notice => is_within(notice, @window()))
+  expect @tab.bounding_boxes(css(".square")) == squares
+  expect not notices.any(notice => squares.any(it => it.overlaps(notice)))
+}
+
+test "on a phone, the notice of dropped moves is in sight, and the square can be tapped again" {
+  set_time_limit(120s)
+  phone = open_phone(each((390, 664), (320, 568), (844, 390)))
+  tab = phone.tab
+  lay_out(tab, "db d d / d d d / d d d")
+  play(tab, [
+    "Fold over the left column",
+    "Roll",
+    "Fold over the back row",
+    "Fold over the right column",
+  ])
+  phone.scroll_page(-2000.0)
+  for (was, now) in [
+    ("dough", "db"), ("butter", "dc"), ("chocolate", "da"), ("almond paste", "d"),
+  ] {
+    phone.tap_and_expect_notice(
+      "Row A, square 3: {was}",
+      "a roll and the 2 moves after it were dropped.",
+    )
+    expect slices(tab) == "dbd {now} / d d / d d"
+      and moves(tab) == "1 move"
+      and tab.is_disabled("Redo")
   }
 }
