@@ -145,3 +145,40 @@ test "on a phone, the notice of dropped moves is in sight, and the square can be
       and tab.is_disabled("Redo")
   }
 }
+
+test "on any phone, however it's scrolled, the notice is in sight and in nothing's way" {
+  set_time_limit(120s)
+  phone = open_any_phone()
+  tab = phone.tab
+  lay_out(tab, "db d d / dc d d / da d d")
+  play(tab, ["Fold over the left column"])
+
+  // The square is put this far down the window, or as near to that as the page scrolls.
+  for (row, top) in [
+    ("C", 1.0),
+    ("A", 1.0),
+    ("A", 90.0),
+    ("A", 150.0),
+    ("A", phone.height - 40.0),
+  ] {
+    // These make the slices taller, so the page gets shorter when they're dropped.
+    play(tab, ["Roll", "Fold over the left 2 columns", "Fold over the left column"])
+    expect tab.count(css("p", showing: "dropped")) == 0
+    phone.scroll_page(tab.bounding_box("Row {row}, square 3: dough").y - top)
+    for was in ["dough", "butter", "chocolate", "almond paste"] {
+      phone.tap_and_expect_notice(
+        "Row {row}, square 3: {was}",
+        "a roll and the 2 moves after it were dropped.",
+      )
+    }
+
+    buttons = tab.bounding_boxes(css("button"))
+    for notice in tab.bounding_boxes(css("p", showing: "dropped")) {
+      expect not buttons.any(it => it.overlaps(notice))
+    }
+
+    // A screen reader is given it once.
+    expect tab.count(css("p:not([aria-hidden=true])", showing: "dropped")) == 1
+    expect tab.count(css("[role=status], [role=alert], [aria-live]", showing: "dropped")) == 1
+  }
+}
