@@ -89,7 +89,7 @@ These are **only tested** too.
 - That the field's suggestion, the card and the link have the name that's listed. Four random sessions finish orders while another tab opens, removes and renames them (views/naming.tests).
 - Which square a press changes and which filling it gives, and what the page does with the moves that were made again: showing and saving them, Undo, and the notice of any that were dropped. Six random sessions of 40 steps compare the kitchen with the plain version (views/kitchen.tests). Other tests check that the chosen row, the name and the focus stay, and that no order, score or half-made pastry changes.
 - That the arrows are in the picture and apart, on sheets of every length and depth, and are 24 px across on a phone.
-- That every slice can be reached on a phone, on four screens both ways up and three more sideways (views/phone.tests).
+- That every slice can be reached on a phone, and that the notice of dropped moves is in sight and out of the way, on four screens both ways up and a few more sideways (views/phone.tests).
 - Which sheet Undo, Redo and Start over bring back, that a half-made pastry is saved and comes back, and that a score that's earned is saved, kept and added to the total. Eight random sessions of 50 steps compare the page with a model after every step (state/game.tests), and other tests save from two tabs, or over damaged text.
 - That an order card shows its own order's best score, and agrees with the book. The random sessions read the card too, and other tests cover specials, old scores and a phone's screen (views/order_card.tests).
 - Which row is cut when none matches, and which order comes next.
@@ -107,6 +107,7 @@ The sounds are played in a test, but nobody has listened to them.
 - The bench shows how many rolls are left, even when there's no room for one. On a single square, the advice suggests only what can be done.
 - On a phone 390 px wide, every arrow is at least 24 px across, and none overlaps another. Where the lines are too close for that, the arrows fan out, and a thread leads from each line to its pair.
 - On a touch screen held either way, or in any window up to 640 px high, scrolling the page alone brings each slice into view, in the kitchen and in an order. A refusal to finish an order is scrolled into view.
+- On a phone, or in any narrow or short window, the notice of dropped moves is on the kitchen's card as well as the bench. It lies over the card's instructions, or over its key if those have been scrolled away, so it's in sight at once, covers no button and moves no square. A screen reader is given only the bench's. The notice stays through further presses of squares, so that a double press can't hide it.
 - A wrong pastry can be baked. It earns nothing, and goes back to the bench as it was.
 - A second press of the Roll button within half a second is taken for a double click. Of the shortcuts, only Undo and Redo repeat while they're held.
 - Undo goes back up to 1,000 steps, and can take back Start over.
@@ -116,7 +117,7 @@ The sounds are played in a test, but nobody has listened to them.
 - The kitchen is at `?kitchen`. A home-made order's link is like `?sheet=db-d_d-d&slice=dbd&name=Bun&v=1`, and ends with its version, so one that's cut short is no good. A link that's edited into another order that the kitchen could make opens that order. An address with `order=` in it means what it always did.
 - Par is worked out again whenever a link is opened, which takes up to about two seconds on a desktop. The list shows the par that was found last time.
 - A name's characters are counted as a reader would, so an emoji or an accented letter is one. A longer name is refused, with the reason, and isn't cut short. A name of only spaces is blank. The field is emptied once the order is made, and the layout and the moves stay.
-- **An open question for the owner.** When a new filling stops a roll, the brief's rule wins over keeping the moves. The later moves go with the roll, since their lines were the rolled sheet's. They don't come back if the square is made plain again. The bench's notice stays through further presses of squares, so that a double press can't hide it. Should the dropped moves be kept, to be tried again at the next press?
+- **An open question for the owner.** When a new filling stops a roll, the brief's rule wins over keeping the moves. The later moves go with the roll, since their lines were the rolled sheet's. They don't come back if the square is made plain again. Should the dropped moves be kept, to be tried again at the next press?
 - Undo can't take back a change of filling or of size. After a change of filling, it takes back each move that was made again, but Redo and anything before a Start over have gone. A resized sheet keeps the squares that still fit. If a move takes away the chosen row's letter, slice A is chosen, until that move is undone or dropped.
 - Opening the kitchen, reloading it, or a press that changes nothing doesn't make a tab's work the latest. Emptying the name as an order is made does. A tab that the browser duplicates or restores comes with that tab's work.
 - Closing the dialog while par is being worked out makes no order. Reloading a home-made order, or going Back to it, counts as opening it, so it's listed again.
@@ -133,4 +134,4 @@ The sounds are played in a test, but nobody has listened to them.
 | state/ | The page's vars, and what changes them |
 | views/ | The HTML and SVG, with their style sheets |
 
-The page uses Stet's look, icons, dialog, tooltips, shortcuts and extra/undo. It leaves out toasts, since a refusal belongs beside the pastry until the sheet changes, and "Copied" beside its button, and tabs, since Fold and Trim are tools and have no panels.
+The page uses Stet's look, icons, dialog, tooltips, shortcuts and extra/undo. It leaves out toasts, since a refusal belongs beside the pastry until the sheet changes, the notice of dropped moves mustn't cover the squares as a corner's toast could, and "Copied" beside its button, and tabs, since Fold and Trim are tools and have no panels.

@@ -1,4 +1,5 @@
 .layout {
+  position: relative;
   display: grid;
   gap: 0.5rem;
   grid-area: order;
@@ -16,7 +17,7 @@ p { margin: 0; font: italic 0.95rem / 1.2 var(--font-heading); color: var(--fade
 .size { display: flex; align-items: center; gap: 0.4rem; font-size: 0.8rem }
 .size button[aria-pressed="true"] { background: #1e434b; color: var(--paper) }
 
-.squares { display: grid; justify-content: center; gap: 3px }
+.squares { position: relative; display: grid; justify-content: center; gap: 3px }
 .line { display: flex; align-items: center; gap: 3px }
 .letter { width: 1.1rem; font: italic 1rem var(--font-heading); color: var(--faded-ink) }
 
@@ -31,6 +32,35 @@ p { margin: 0; font: italic 0.95rem / 1.2 var(--font-heading); color: var(--fade
   border-radius: 6px;
   background: var(--dough);
   touch-action: manipulation;
+}
+
+/* This lies over one of the card's rows, so that it moves nothing. */
+.dropped {
+  position: absolute;
+  inset: 0 0 auto;
+  z-index: 1;
+  display: none;
+  place-items: center;
+  grid-row: 2 / 3;
+  min-height: 100%;
+  padding: 0.2rem 0.4rem;
+  background: var(--berry);
+  color: var(--paper);
+  font-size: 0.9rem;
+  text-align: center;
+}
+
+.dropped.low { grid-row: 5 / 6 }
+
+/* In these windows, the bench's own notice may be out of sight. */
+@media (max-width: 52rem), (max-height: 40rem) {
+  .dropped { display: grid }
+}
+
+/* A press can shorten the slices, and so the page, which would pull the squares from under a finger
+   if it were scrolled to its end. So on a phone it goes on for a whole window beneath them. */
+@media (pointer: coarse) and ((max-width: 52rem) or (max-height: 40rem)) {
+  .squares::after { content: ""; position: absolute; top: 100%; width: 1px; height: 100lvh; visibility: hidden }
 }
 
 @media (max-width: 52rem) {

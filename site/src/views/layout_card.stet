@@ -1,18 +1,30 @@
 // Where a maker lays out their first sheet.
+import page
 import ../rules/layout { Layout, max_depth, max_length, min_depth, min_length }
 import ../state/baker
 import ./slice { Legend, Pat }
-import ./words { row_name }
+import ./words { explain_dropped, row_name }
 
 pub view LayoutCard(layout: Layout) {
   live length = layout.sheet.length()
   live depth = layout.sheet.depth()
 
+  // The notice of dropped moves goes over the card's words, or over its key if those are out of
+  // sight.
+  var is_notice_low = false
+
+  fn press_square(x: Int, y: Int) {
+    baker.change_filling(x, y)
+    if baker.dropped_moves > 0 and page.rect("#kitchen-words") is some(words) {
+      @is_notice_low = words.y < 0.0
+    }
+  }
+
   <section class="layout" aria-labelledby="kitchen-title">
     <h2 id="kitchen-title">"Test kitchen"</h2>
-    <p>
+    <p id="kitchen-words">
       "Press a square to change its filling, and your moves are made again. "
-      "Changing the size clears them."
+      "Changing the size clears them. A filling can stop a roll."
     </p>
     <div class="sizes">
       <Sizes
@@ -41,7 +53,7 @@ pub view LayoutCard(layout: Layout) {
             <button
               class="plain square"
               aria-label="Row {row_name(y)}, square {x + 1}: {top.label}"
-              on.click={baker.change_filling(x, y)}
+              on.click={press_square(x, y)}
             >
               <Pat layer={top}/>
             </button>
@@ -50,6 +62,12 @@ pub view LayoutCard(layout: Layout) {
       }
     </div>
     <Legend/>
+    // The bench has this notice too, and gives it to a screen reader.
+    if baker.dropped_moves > 0 {
+      <p class="dropped" class.low={@is_notice_low} aria-hidden="true">
+        {explain_dropped(baker.dropped_moves)}
+      </p>
+    }
   </section>
 }
 
