@@ -20,7 +20,8 @@
   --font-sans: "Avenir Next", "Segoe UI", Roboto, "Liberation Sans", sans-serif;
 }
 
-body { min-height: 100dvh; background: var(--wall); color: var(--ink) }
+html, body { background: var(--wall) }
+body { min-height: 100dvh; color: var(--ink) }
 
 /* The shop's awning. */
 body::before {
