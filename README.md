@@ -24,7 +24,7 @@ Par is the fewest moves possible, and earns three stars. Up to two more moves ea
 - Lay out a first sheet, 2 to 5 squares long and 2 or 3 deep. Each square is plain dough, or has one filling on top.
 - Fold, trim and roll it, in up to five moves. There's no Hint or Bake.
 - Press a square to change its filling, and your moves are made again on the new first sheet, at once and in the same order. The chosen row and the name stay. Changing the sheet's length or depth clears the moves.
-- A filling still can't be rolled while it lies on top. If the new one would be, only the moves before that roll are made again, and the bench says how many were dropped.
+- A filling still can't be rolled while it lies on top. If the new one would be, that roll is dropped with the moves after it, and you're told how many went. They don't come back, even if the square is made plain again.
 - Choose a row that the first sheet doesn't already have, and give it a name of up to 30 characters. If you leave it blank, a puzzle that's in the list keeps its listed name, and any other becomes "Home-Made Pastry". The empty field suggests the name that it would get.
 - You get the order's card and a link. Par is the fewest moves possible, and you're told if that's fewer than you made.
 
@@ -117,7 +117,6 @@ The sounds are played in a test, but nobody has listened to them.
 - The kitchen is at `?kitchen`. A home-made order's link is like `?sheet=db-d_d-d&slice=dbd&name=Bun&v=1`, and ends with its version, so one that's cut short is no good. A link that's edited into another order that the kitchen could make opens that order. An address with `order=` in it means what it always did.
 - Par is worked out again whenever a link is opened, which takes up to about two seconds on a desktop. The list shows the par that was found last time.
 - A name's characters are counted as a reader would, so an emoji or an accented letter is one. A longer name is refused, with the reason, and isn't cut short. A name of only spaces is blank. The field is emptied once the order is made, and the layout and the moves stay.
-- **An open question for the owner.** When a new filling stops a roll, the brief's rule wins over keeping the moves. The later moves go with the roll, since their lines were the rolled sheet's. They don't come back if the square is made plain again. Should the dropped moves be kept, to be tried again at the next press?
 - Undo can't take back a change of filling or of size. After a change of filling, it takes back each move that was made again, but Redo and anything before a Start over have gone. A resized sheet keeps the squares that still fit. If a move takes away the chosen row's letter, slice A is chosen, until that move is undone or dropped.
 - Opening the kitchen, reloading it, or a press that changes nothing doesn't make a tab's work the latest. Emptying the name as an order is made does. A tab that the browser duplicates or restores comes with that tab's work.
 - Closing the dialog while par is being worked out makes no order. Reloading a home-made order, or going Back to it, counts as opening it, so it's listed again.
