@@ -1,6 +1,7 @@
 // What can be seen and reached on a phone.
 import test_tabs { BoundingBox, BrowserTab, css, open_blank_tab, wait }
 import ../helpers { diagram, finish, lay_out, moves, name_field, par_on_card, play, radio, slices }
+import ../rules/menu
 
 with test_tabs
 
@@ -181,4 +182,50 @@ test "on any phone, however it's scrolled, the notice is in sight and in nothing
     expect tab.count(css("p:not([aria-hidden=true])", showing: "dropped")) == 1
     expect tab.count(css("[role=status], [role=alert], [aria-live]", showing: "dropped")) == 1
   }
+}
+
+fn Phone.earn_every_star(self) {
+  best = menu.orders.map(order => "\"{order.id}\":{order.par}").join(",")
+  @tab.store(:local, "scores", "\{\"best\":\{{best}}}")
+  expect helpers.total(@tab) == "★ 45/45"
+}
+
+// Nothing scrolls sideways, and each control in these parts is whole, and clear of the others.
+fn Phone.expect_to_fit(self, parts: [Str]) {
+  expect not @tab.overflows_horizontally(css("html"))
+  var earlier = List<BoundingBox>()
+  for part in parts {
+    frame = @tab.bounding_box(css(part))
+    expect frame.x >= 0.0 and frame.x + frame.width <= @width
+    expect not @tab.overflows_horizontally(css(part))
+    for control in @tab.bounding_boxes(css("{part} :is(button, a, input)")) {
+      expect is_within(control, BoundingBox { ..frame, y: control.y, height: control.height })
+
+      // Buttons in a group may touch.
+      inner = BoundingBox { ..control, x: control.x + 0.1, width: control.width - 0.2 }
+      expect not earlier.any(it => it.overlaps(inner))
+      earlier.push(control)
+    }
+  }
+}
+
+fn Phone.expect_every_screen_to_fit(self) {
+  @expect_to_fit(["header", ".bench"])
+  for button in ["Make an order", "5 squares long", "3 rows deep", "Roll"] {
+    play(@tab, [button])
+    @expect_to_fit(["header", ".layout", ".bench", ".finish"])
+  }
+
+  for button in ["Finish the order", "Order book", "How to play"] {
+    play(@tab, [button])
+    @expect_to_fit(["dialog"])
+    @tab.click("Close")
+  }
+}
+
+test "every screen fits a small phone, with no stars or with all of them" {
+  set_time_limit(120s)
+  phone = open_phone(each((320, 568), (360, 740)))
+  if each(false, true) { phone.earn_every_star() }
+  phone.expect_every_screen_to_fit()
 }
