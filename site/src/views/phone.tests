@@ -229,3 +229,30 @@ test "every screen fits a small phone, with no stars or with all of them" {
   if each(false, true) { phone.earn_every_star() }
   phone.expect_every_screen_to_fit()
 }
+
+// These include both sides of each width at which the styles change.
+const widths = [320, 333, 347, 360, 375, 384, 385, 390, 430, 480, 481, 640, 767, 768, 832, 833, 932]
+
+test "at any width from 320 px, every screen fits, with each button whole" {
+  set_time_limit(300s)
+  page: List<Text> = ["header", ".bench"]
+  (address, buttons, parts) = each<(Text, List<Text>, List<Text>)>(
+    ("/", [], page),
+    ("/", ["Fold over the right 3 columns", "Roll", "Roll"], page),
+    ("/", ["Bake", "Skip"], page),
+    ("/", ["Fold over the right 3 columns", "Bake", "Skip"], page),
+    ("/?kitchen", ["5 squares long", "3 rows deep"], page + [".layout", ".finish"]),
+    ("/?kitchen", ["Roll", "Finish the order", "Copy link"], ["dialog"]),
+    (helpers.rye_link, ["Order book"], ["dialog"]),
+    ("/", ["How to play"], ["dialog"]),
+    ("/?sheet=d", [], ["header", ".notice"]),
+  )
+  phone = open_phone((320, 568))
+  phone.earn_every_star()
+  helpers.follow(phone.tab, address)
+  for button in buttons { play(phone.tab, [button]) }
+  for width in widths {
+    phone.tab.resize(width, 568)
+    Phone { ..phone, width: F64(width) }.expect_to_fit(parts)
+  }
+}
