@@ -88,7 +88,8 @@ These are **only tested** too.
 - That each tab keeps its own work in the kitchen, and which work a new tab starts from. In six random sessions of 40 steps, three tabs work, reload, leave and close (state/tabs.tests). A script checks that Back brings up the tab's latest work (site/test/going_back.py).
 - That the field's suggestion, the card and the link have the name that's listed. Four random sessions finish orders while another tab opens, removes and renames them (views/naming.tests).
 - Which square a press changes and which filling it gives, and what the page does with the moves that were made again: showing and saving them, Undo, and the notice of any that were dropped. Six random sessions of 40 steps compare the kitchen with the plain version (views/kitchen.tests). Other tests check that the chosen row, the name and the focus stay, and that no order, score or half-made pastry changes.
-- That the arrows are in the picture and apart, on sheets of every length and depth, and are 24 px across on a phone.
+- That the arrows are in the picture and apart, on sheets of every length and depth, and are 24 px across on a phone 390 px wide.
+- That the page fits, with every button whole and apart: nine screens at 18 widths from 320 px, on a touch screen (views/phone.tests).
 - That every slice can be reached on a phone, and that the notice of dropped moves is in sight and out of the way, on four screens both ways up and a few more sideways (views/phone.tests).
 - Which sheet Undo, Redo and Start over bring back, that a half-made pastry is saved and comes back, and that a score that's earned is saved, kept and added to the total. Eight random sessions of 50 steps compare the page with a model after every step (state/game.tests), and other tests save from two tabs, or over damaged text.
 - That an order card shows its own order's best score, and agrees with the book. The random sessions read the card too, and other tests cover specials, old scores and a phone's screen (views/order_card.tests).
@@ -105,7 +106,7 @@ The sounds are played in a test, but nobody has listened to them.
 - A flap may be longer than what it covers. The rest lands on the bench, upside down.
 - The bench is 12 squares long, and dough can be rolled 3 times. Without a limit, the layers could double for ever.
 - The bench shows how many rolls are left, even when there's no room for one. On a single square, the advice suggests only what can be done.
-- On a phone 390 px wide, every arrow is at least 24 px across, and none overlaps another. Where the lines are too close for that, the arrows fan out, and a thread leads from each line to its pair.
+- From 320 px wide up, the page fits the width, with every button whole. On a phone from 390 px wide, every arrow is at least 24 px across, and none overlaps another. Where the lines are too close for that, the arrows fan out, and a thread leads from each line to its pair.
 - On a touch screen held either way, or in any window up to 640 px high, scrolling the page alone brings each slice into view, in the kitchen and in an order. A refusal to finish an order is scrolled into view.
 - On a phone, or in any narrow or short window, the notice of dropped moves is on the kitchen's card as well as the bench. It lies over the card's instructions, or over its key if those have been scrolled away, so it's in sight at once, covers no button and moves no square. A screen reader is given only the bench's. The notice stays through further presses of squares, so that a double press can't hide it.
 - A wrong pastry can be baked. It earns nothing, and goes back to the bench as it was.

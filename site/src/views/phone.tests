@@ -231,7 +231,9 @@ test "every screen fits a small phone, with no stars or with all of them" {
 }
 
 // These include both sides of each width at which the styles change.
-const widths = [320, 333, 347, 360, 375, 384, 385, 390, 430, 480, 481, 640, 767, 768, 832, 833, 932]
+const widths = [
+  320, 333, 347, 360, 375, 384, 385, 390, 430, 480, 481, 640, 767, 768, 832, 833, 896, 897,
+]
 
 test "at any width from 320 px, every screen fits, with each button whole" {
   set_time_limit(300s)

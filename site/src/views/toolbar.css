@@ -60,6 +60,11 @@
   to { box-shadow: 0 3px 0 #7d5028, 0 0 0 12px #fffdf700 }
 }
 
+/* The bench is at its narrowest here, beside the order card. */
+@media (max-width: 56rem) {
+  .toolbar button { padding: 0 0.9rem }
+}
+
 @media (max-width: 52rem) {
   .toolbar { gap: 0.4rem; padding: 0.5rem 0.3rem 0.6rem }
   .toolbar button { height: 2.75rem; padding: 0 2.4vw; font-size: 0.9rem }
