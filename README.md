@@ -34,7 +34,7 @@ The link holds the first sheet, the slice and the name, and never the moves or p
 
 A home-made order is played like any other. Its hints never give up at the first sheet, or while you follow them from there. Two are the same puzzle if they have the same first sheet and the same slice, read from either end. They then share a best score and a half-made pastry, and otherwise nothing. None shares with the book or a special, or counts toward the total.
 
-The order book lists each puzzle that was made or opened in this browser, once, under its latest name, with the latest first. A typed name renames a puzzle, and so does opening a link. Finishing with a blank name never does. Removing one keeps its score, and its link still works.
+The order book lists each puzzle that was made or opened in this browser, once, under its latest name, with the latest first. Removing one keeps its score, and its link still works. A typed name renames a puzzle, and so does opening a link. Finishing with a blank name never does.
 
 ## The rules
 
@@ -70,7 +70,7 @@ These are **proved**, for every sheet. The claims are in site/src/rules, and in 
 - A sheet and a slice make a home-made order exactly when the kitchen could lay out that sheet, and the slice takes from one to five moves. Reading them from a link is only tested.
 - Two home-made orders have the same id exactly when they have the same first sheet and the same slice, read from either end. Scores and half-made pastries are saved under that id.
 - The list of home-made orders has each id once. Adding one puts it first, and adding or removing one leaves the others as they were.
-- Listing a finished order with no name renames nothing in the list, unless a saved name was damaged by hand. A puzzle that wasn't listed is then "Home-Made Pastry", and one that's given a name gets that name. Telling whether the field was blank is only tested.
+- Listing a finished order with a blank name changes no valid name in the list, and a puzzle that wasn't listed becomes "Home-Made Pastry". One that's given a name is listed under it. Telling which names are blank, and which are valid, is only tested.
 
 One more is proved of the whole page, in site/src/app.stet. It assumes Stet's experimental model of how pages run.
 
@@ -106,7 +106,8 @@ The sounds are played in a test, but nobody has listened to them.
 - A flap may be longer than what it covers. The rest lands on the bench, upside down.
 - The bench is 12 squares long, and dough can be rolled 3 times. Without a limit, the layers could double for ever.
 - The bench shows how many rolls are left, even when there's no room for one. On a single square, the advice suggests only what can be done.
-- From 320 px wide up, the page fits the width, with every button whole. On a phone from 390 px wide, every arrow is at least 24 px across, and none overlaps another. Where the lines are too close for that, the arrows fan out, and a thread leads from each line to its pair.
+- From 320 px wide up, the page fits the width, with every button whole.
+- Arrows of 24 px are promised only from 390 px. On a phone that wide, every arrow is at least 24 px across, and none overlaps another. Where the lines are too close for that, the arrows fan out, and a thread leads from each line to its pair.
 - On a touch screen held either way, or in any window up to 640 px high, scrolling the page alone brings each slice into view, in the kitchen and in an order. A refusal to finish an order is scrolled into view.
 - On a phone, or in any narrow or short window, the notice of dropped moves is on the kitchen's card as well as the bench. It lies over the card's instructions, or over its key if those have been scrolled away, so it's in sight at once, covers no button and moves no square. A screen reader is given only the bench's. The notice stays through further presses of squares, so that a double press can't hide it.
 - A wrong pastry can be baked. It earns nothing, and goes back to the bench as it was.
@@ -134,4 +135,4 @@ The sounds are played in a test, but nobody has listened to them.
 | state/ | The page's vars, and what changes them |
 | views/ | The HTML and SVG, with their style sheets |
 
-The page uses Stet's look, icons, dialog, tooltips, shortcuts and extra/undo. It leaves out toasts, since a refusal belongs beside the pastry until the sheet changes, the notice of dropped moves mustn't cover the squares as a corner's toast could, and "Copied" beside its button, and tabs, since Fold and Trim are tools and have no panels.
+The page uses Stet's look, icons, dialog, tooltips, shortcuts and extra/undo. It leaves out toasts, since a refusal belongs beside the pastry until the sheet changes, and "Copied" beside its button, and a toast of dropped moves could cover the squares. It leaves out tabs, since Fold and Trim are tools and have no panels.

@@ -35,8 +35,8 @@ pub fn list_made(entry: Entry, is_named: Bool) -> Text {
 }
 
 // Each tab has its own work in the kitchen. The work that was last changed in any tab is kept too,
-// for a tab that has none yet. Only that can report a failed save, since a tab saves its own before
-// anything has changed.
+// for a tab that has none yet. A tab saves its own as the kitchen opens, when there's no change to
+// lose, so telling the maker of a failed save is left to the other slot.
 live own_notes = storage.slot("kitchen-in-tab", Notes {}, area: :session, shows_notice: false)
 live latest_notes = storage.slot("kitchen", Notes {})
 pub live notes = @own_notes.found else @latest_notes.value

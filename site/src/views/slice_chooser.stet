@@ -52,7 +52,9 @@ pub view SliceChooser(trial: Trial) {
       </label>
       <button class="primary">"Finish the order"</button>
     </div>
-    if @objection is some(reason) { <p id="objection" class="objection" role="alert">{explain(reason)}</p> }
+    if @objection is some(reason) {
+      <p id="objection" class="objection" role="alert">{explain(reason)}</p>
+    }
   </form>
   if @finished is some(design) {
     <NewOrder design={design} moves={trial.moves.size} on.close={@finished = none}/>
