@@ -1,12 +1,14 @@
 import test_tabs { css, open_tab }
-import ./helpers { bake, diagram, inside, on_bench, open_muted, play }
+import ./helpers {
+  advice_of, bake, diagram, inside, name_on_card, on_bench, open_muted, par_on_card, play,
+}
 
 with test_tabs
 
 test "the first screen shows the first order, and what's inside its sheet" {
   tab = open_tab("/")
-  expect tab.texts(css(".order-card h2")) == ["Three-Way Turnover"]
-  expect tab.texts(css(".order-card .par")) == ["Par 1"]
+  expect name_on_card(tab) == "Three-Way Turnover"
+  expect par_on_card(tab) == "Par 1"
   expect diagram(tab, ".order-card") == "dbd dcd dad"
   expect inside(tab) == "db dc da d d d / db dc da d d d / db dc da d d d"
   expect on_bench(tab) == "db dc da d d d db dc da d d d db dc da d d d"
@@ -47,8 +49,8 @@ test "nothing that's pressed at random breaks the page" {
 
 test "the page says that a slice is a row, from left to right" {
   tab = open_tab(each("/?order=bow-tie", "/?order=special-2027-01-08"))
-  expect tab.texts(css(".advice"))
-    == ["Make one row, sliced from left to right, match the order card. Then bake it."]
+  expect advice_of(tab)
+    == "Make one row, sliced from left to right, match the order card. Then bake it."
   expect tab.texts(css(".inside h2")) == ["Inside your pastry each row, left to right"]
   tab.click("How to play")
   expect tab.has_text(css("dialog"), "A slice is one lettered row, cut from left to right.")

@@ -25,10 +25,24 @@ pub fn bake(tab: BrowserTab) {
   tab.click("Skip")
 }
 
-pub fn moves(tab: BrowserTab) -> Text { tab.texts(css(".moves")).join("") }
+// Saves each order's best score under its id, as another tab would.
+pub fn store_scores(tab: BrowserTab, best: [(Text, Int)]) {
+  entries = best.map(((id, count)) => "\"{id}\":{count}").join(",")
+  tab.store(:local, "scores", "\{\"best\":\{{entries}}}")
+}
 
-pub fn rolls(tab: BrowserTab) -> Text { tab.texts(css(".rolls")).join("") }
-pub fn advice_of(tab: BrowserTab) -> Text { tab.texts(css(".advice")).join("") }
+fn only_text(tab: BrowserTab, selector: Str) -> Text {
+  texts = tab.texts(css(selector))
+  expect texts.size == 1
+  texts[0]
+}
+
+pub fn moves(tab: BrowserTab) -> Text { only_text(tab, ".moves") }
+pub fn rolls(tab: BrowserTab) -> Text { only_text(tab, ".rolls") }
+pub fn advice_of(tab: BrowserTab) -> Text { only_text(tab, ".advice") }
+pub fn total(tab: BrowserTab) -> Text { only_text(tab, ".total") }
+pub fn name_on_card(tab: BrowserTab) -> Text { only_text(tab, ".order-card h2") }
+pub fn par_on_card(tab: BrowserTab) -> Text { only_text(tab, ".order-card .par") }
 
 // Reads back the order card's best score, in the form "★★☆ Best 5 moves", or "" if it has none.
 pub fn best_on_card(tab: BrowserTab) -> Text {
@@ -100,10 +114,6 @@ pub fn follow(tab: BrowserTab, link: Str) {
   wait(100ms)
 }
 
-pub fn name_on_card(tab: BrowserTab) -> Text { tab.texts(css(".order-card h2")).join("") }
-pub fn par_on_card(tab: BrowserTab) -> Text { tab.texts(css(".order-card .par")).join("") }
-pub fn total(tab: BrowserTab) -> Text { tab.texts(css(".total")).join("") }
-
 // Reads back the book's home-made orders, each in the form "Name | dbd dcd | ★★ | Best 3, par 2".
 pub fn listed(tab: BrowserTab) -> List<Text> {
   tab.click("Order book")
@@ -117,6 +127,9 @@ pub fn listed(tab: BrowserTab) -> List<Text> {
   entries
 }
 
+// A square of the kitchen's first sheet. Each line begins with its row's letter.
+pub fn square(x: Int, y: Int) -> Text { css(".line:nth-child({y + 1}) .square:nth-child({x + 2})") }
+
 // Opens the kitchen, and presses its buttons until the first sheet is this one.
 pub fn lay_out(tab: BrowserTab, letters: Str) {
   rows = letters.split('/').list().map(row => row.words().list())
@@ -129,9 +142,8 @@ pub fn lay_out(tab: BrowserTab, letters: Str) {
       wanted = ["dough", "butter", "chocolate", "almond paste"].first_where(
         it => it[0] == stack[stack.size - 1]
       ) else panic("no such layer")
-      square = css(".line:nth-child({y + 1}) .square:nth-child({x + 2})")
       for _ in 0..3 {
-        if not tab.name_of(square).ends_with(wanted) { tab.click(square) }
+        if not tab.name_of(square(x, y)).ends_with(wanted) { tab.click(square(x, y)) }
       }
     }
   }

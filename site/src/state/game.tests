@@ -2,7 +2,7 @@
 import json
 import random { Rng }
 import test_tabs { BrowserTab, css }
-import ../helpers { bake, best_on_card, inside, open_muted }
+import ../helpers { advice_of, bake, best_on_card, inside, moves, open_muted, rolls, total }
 import ../rules/plain { Pastry, pastry_of }
 import ../rules/scores { Scores }
 
@@ -128,7 +128,7 @@ fn follow_hints(tab: BrowserTab, edit model: Model) {
   needed = model.now().pastry.fewest_moves(model.puzzle.slice, 4) else return
   for left in reverse 1..=needed {
     tab.click("Hint")
-    expect tab.has_text(css(".advice"), if left == 1 { "it's ready" } else { "in {left} moves" })
+    expect advice_of(tab).contains(if left == 1 { "it's ready" } else { "in {left} moves" })
     model.make(tab.name_of(css(".hinted")))
     tab.click(css(".hinted"))
   }
@@ -166,13 +166,13 @@ fn Model.card(self) -> Text {
 
 fn expect_same(tab: BrowserTab, model: Model) {
   expect inside(tab) == model.now().pastry.inside()
-  expect helpers.moves(tab) == model.now().moves.with_noun("move", "moves")
-  expect helpers.rolls(tab) == "{3 - model.now().pastry.rolls} of 3 rolls left"
+  expect moves(tab) == model.now().moves.with_noun("move", "moves")
+  expect rolls(tab) == "{3 - model.now().pastry.rolls} of 3 rolls left"
   expect tab.is_enabled("Undo") == (model.at > 0)
   expect tab.is_enabled("Redo") == (model.at + 1 < model.positions.size)
   expect tab.is_enabled("Start over") == (model.now().moves > 0)
   expect json.decode<Scores>(tab.stored(:local, "scores") else "\{}").best == model.best
-  expect tab.texts(css(".total")) == ["★ {model.best.values().sum(it => stars_for(it))}/45"]
+  expect total(tab) == "★ {model.best.values().sum(it => stars_for(it))}/45"
   expect best_on_card(tab) == model.card()
 }
 

@@ -1,17 +1,17 @@
-import test_tabs { BrowserTab, css, open_blank_tab, open_tab, wait }
-import ../helpers { first_sheet, inside, moves }
+import test_tabs { BrowserTab, css, open_blank_tab, open_tab }
+import ../helpers { advice_of, first_sheet, inside, moves }
 
 with test_tabs
 
 // Where the middle of a square is, in the middle row of the first order's sheet. These are
 // fractions of the picture, measured from a screenshot.
-fn square(tab: BrowserTab, x: Int) -> (F64, F64) {
+fn middle_of(tab: BrowserTab, x: Int) -> (F64, F64) {
   box = tab.bounding_box(css(".picture"))
   (box.width * (0.19 + 0.113 * F64(x)), box.height * 0.455)
 }
 
 fn point_at(tab: BrowserTab, x: Int) {
-  (left, top) = square(tab, x)
+  (left, top) = middle_of(tab, x)
   tab.point_at(css(".picture"), left, top)
 }
 
@@ -25,7 +25,7 @@ test "dragging one end onto the other folds the sheet in half" {
   set_time_limit(120s)
   tab = open_tab("/")
   begin_drag(tab, 5, 0)
-  expect tab.texts(css(".advice")) == ["Fold over the right 3 columns"] and moves(tab) == "0 moves"
+  expect advice_of(tab) == "Fold over the right 3 columns" and moves(tab) == "0 moves"
   tab.pointer_up()
   expect inside(tab) == "dbd dcd dad / dbd dcd dad / dbd dcd dad" and moves(tab) == "1 move"
 }
@@ -54,19 +54,19 @@ test "a second finger doesn't disturb a drag, and a touch that's canceled does n
   tab.add_touch_screen()
   tab.visit("/")
   picture = css(".picture")
-  ((first, y), (second, _), (last, _)) = (square(tab, 0), square(tab, 1), square(tab, 5))
+  ((first, y), (second, _), (last, _)) = (middle_of(tab, 0), middle_of(tab, 1), middle_of(tab, 5))
 
   tab.finger_down(picture, first, y)
   tab.finger_move(picture, second, y)
   tab.cancel_touch()
-  expect moves(tab) == "0 moves" and not tab.has_text(css(".advice"), "Fold over")
+  expect moves(tab) == "0 moves" and not advice_of(tab).contains("Fold over")
 
   tab.finger_down(picture, first, y)
   tab.finger_move(picture, second, y)
   tab.finger_down(picture, last, y, finger: 2)
   tab.finger_move(picture, last - 5.0, y, finger: 2)
   tab.finger_up(finger: 2)
-  expect moves(tab) == "0 moves" and tab.has_text(css(".advice"), "Fold over")
+  expect moves(tab) == "0 moves" and advice_of(tab).contains("Fold over")
   tab.finger_up()
   expect inside(tab).starts_with("dcbd da d d d /")
 }

@@ -1,5 +1,5 @@
 import test_tabs { css, wait }
-import ../helpers { inside, open_muted }
+import ../helpers { advice_of, inside, open_muted, play }
 
 with test_tabs
 
@@ -24,12 +24,12 @@ test "keys choose each tool, and ask for a hint" {
   tab.press("f")
   expect tab.attribute("Fold", "aria-pressed") == "true"
   tab.press("h")
-  expect tab.texts(css(".advice")) == ["Fold over the back row. You can finish in 2 moves."]
+  expect advice_of(tab) == "Fold over the back row. You can finish in 2 moves."
 }
 
 test "the keys leave the sheet alone while it bakes, or while the help is open" {
   tab = open_muted("/?order=baton")
-  helpers.play(tab, ["Fold over the back row", each("Bake", "How to play")])
+  play(tab, ["Fold over the back row", each("Bake", "How to play")])
   tab.press(each("r", "ctrl+z"))
   if tab.count(css("dialog")) == 1 { tab.click("Close") }
   expect inside(tab) == "dcd dad dcd"

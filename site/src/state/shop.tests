@@ -1,5 +1,5 @@
 import test_tabs { css }
-import ../helpers { bake, inside, moves, open_muted, play }
+import ../helpers { bake, best_on_card, first_sheet, inside, listed, moves, open_muted, play }
 
 with test_tabs
 
@@ -20,7 +20,7 @@ test "an order that has been served starts afresh" {
   bake(tab)
   tab.click("Next order")
   tab.back()
-  expect inside(tab) == helpers.first_sheet and moves(tab) == "0 moves"
+  expect inside(tab) == first_sheet and moves(tab) == "0 moves"
 }
 
 test "two tabs that work on different orders both keep their pastries" {
@@ -59,7 +59,7 @@ test "an order can be served when nothing can be saved, and the player is told" 
   play(tab, ["Fold over the back row", "Roll"])
   bake(tab)
   expect tab.is_visible("The perfect pastry!") and tab.has_text(css("body"), "couldn't be saved")
-  expect helpers.best_on_card(tab) == "★★★ Best 2 moves"
+  expect best_on_card(tab) == "★★★ Best 2 moves"
 }
 
 test "one damaged score hides them all, and their text is kept at the next save" {
@@ -67,11 +67,11 @@ test "one damaged score hides them all, and their text is kept at the next save"
   tab = open_muted("/")
   tab.store(:local, "scores", damaged)
   tab.visit("/?order=baton")
-  expect helpers.best_on_card(tab) == "" and tab.stored(:local, "scores") == damaged
+  expect best_on_card(tab) == "" and tab.stored(:local, "scores") == damaged
   play(tab, ["Fold over the back row", "Roll"])
   bake(tab)
   expect tab.stored(:local, "scores.unread") == damaged
-  expect helpers.best_on_card(tab) == "★★★ Best 2 moves"
+  expect best_on_card(tab) == "★★★ Best 2 moves"
 }
 
 test "one damaged pastry hides them all, and their text is kept at the next save" {
@@ -91,7 +91,7 @@ test "a damaged list or kitchen is taken for an empty one, and its text is kept 
   play(tab, ["Make an order", "Roll", "Finish the order"])
   expect tab.stored(:local, "{key}.unread") == "damage"
   tab.click("Close")
-  expect helpers.listed(tab) == ["Home-Made Pastry | d d d d d d |  | Par 1"]
+  expect listed(tab) == ["Home-Made Pastry | d d d d d d |  | Par 1"]
 }
 
 test "a second unread text is kept beside the first" {

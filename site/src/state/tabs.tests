@@ -3,7 +3,7 @@ import random { Rng }
 import test_tabs { BrowserTab, css, open_blank_tab }
 import ../helpers {
   diagram, finish, lay_out, listed, moves, name_field, name_on_card, open_muted, par_on_card, play,
-  radio, slices,
+  radio, slices, square,
 }
 
 with test_tabs
@@ -82,8 +82,6 @@ test "opening the kitchen isn't a change, so it's never one that couldn't be sav
   play(tab, ["Make an order"])
   expect not tab.has_text(css("body"), "couldn't be saved")
 }
-
-fn square(x: Int, y: Int) -> Text { css(".line:nth-child({y + 1}) .square:nth-child({x + 2})") }
 
 // The same as `work_in`, with the first sheet too.
 fn all_in(tab: BrowserTab) -> Text {

@@ -1,5 +1,5 @@
-import test_tabs { BrowserTab, css, wait, role }
-import ../helpers { advice_of, first_sheet, inside, moves, on_bench, open_muted, play, rolls }
+import test_tabs { BrowserTab, css, wait }
+import ../helpers { advice_of, bake, first_sheet, inside, moves, on_bench, open_muted, play, rolls }
 
 with test_tabs
 
@@ -48,25 +48,25 @@ test "each mark stands under its own stack, whichever face is the better" {
   play(tab, [fold])
   expect inside(tab).starts_with(slice)
   expect first_marks(tab) == marks and tab.texts(css(".summary"))[0] == "1 wrong"
-  helpers.bake(tab)
+  bake(tab)
   expect tab.is_visible("1 stack has the wrong layers.")
 }
 
 test "a roll over exposed filling is refused, with a reason, and costs no move" {
   tab = open_muted("/")
   play(tab, ["Roll"])
-  expect tab.has_text(css(".advice"), "would stick to the pin")
+  expect advice_of(tab).contains("would stick to the pin")
   expect inside(tab) == first_sheet and moves(tab) == "0 moves" and tab.is_disabled("Undo")
 
   play(tab, ["Fold over the right 3 columns", "Roll"])
-  expect not tab.has_text(css(".advice"), "would stick to the pin")
+  expect not advice_of(tab).contains("would stick to the pin")
   expect inside(tab).starts_with("dbd dbd dcd dcd dad dad /")
 }
 
 test "a roll that wouldn't fit on the bench says so" {
   tab = open_muted("/")
   play(tab, ["Fold over the right 3 columns", "Roll", "Roll", "Roll"])
-  expect tab.has_text(css(".advice"), "only 12 squares long") and moves(tab) == "3 moves"
+  expect advice_of(tab).contains("only 12 squares long") and moves(tab) == "3 moves"
 }
 
 test "a fourth roll would tear the dough, until one of the three is undone" {
@@ -79,7 +79,7 @@ test "a fourth roll would tear the dough, until one of the three is undone" {
     "Fold over the left 4 columns",
     "Roll",
   ])
-  expect tab.has_text(css(".advice"), "only be rolled 3 times") and moves(tab) == "5 moves"
+  expect advice_of(tab).contains("only be rolled 3 times") and moves(tab) == "5 moves"
   play(tab, ["Undo", "Undo", "Roll"])
   expect tab.count(css(".refused")) == 0 and moves(tab) == "4 moves"
 }
@@ -138,7 +138,7 @@ test "resting on a handle names its move, and doesn't make it" {
   tab = open_muted("/")
   tab.hover("Fold over the left 2 columns")
   wait(1s)
-  expect tab.texts(css(".advice")) == ["Fold over the left 2 columns"]
+  expect advice_of(tab) == "Fold over the left 2 columns"
   expect inside(tab) == first_sheet and moves(tab) == "0 moves"
   tab.hover("Roll")
   expect on_bench(tab) == first_sheet.replace("/ ", "")
@@ -194,19 +194,19 @@ test "with reduced motion, a move is over at once" {
 test "a hint picks the tool and lights the control, until the sheet changes" {
   tab = open_muted("/?order=finger")
   play(tab, ["Trim", "Hint"])
-  expect tab.texts(css(".advice")) == ["Fold over the back row. You can finish in 2 moves."]
+  expect advice_of(tab) == "Fold over the back row. You can finish in 2 moves."
   play(tab, [css(".hinted")])
   expect tab.count(css(".hinted")) == 0
   play(tab, ["Hint"])
-  expect tab.texts(css(".advice")) == ["Trim off the right column, and it's ready."]
+  expect advice_of(tab) == "Trim off the right column, and it's ready."
   play(tab, [css(".hinted"), "Hint"])
-  expect inside(tab) == "dad dcd dad / d d d" and tab.has_text(css(".advice"), "but bake it")
+  expect inside(tab) == "dad dcd dad / d d d" and advice_of(tab).contains("but bake it")
 }
 
 test "a hint says to go back once the filling has been thrown away" {
   tab = open_muted("/?order=finger")
   play(tab, ["Trim", "Trim off the front 2 rows", "Hint"])
-  expect tab.has_text(css(".advice"), "Undo a move")
+  expect advice_of(tab).contains("Undo a move")
 }
 
 // Five more moves would earn two stars, but Undo brings three back within reach.
@@ -214,7 +214,7 @@ test "a hint says to go back when the only way on is a long search away" {
   set_time_limit(120s)
   tab = open_muted("/?order=quilt")
   play(tab, ["Fold over the left 3 columns", "Hint"])
-  expect tab.has_text(css(".advice"), "Undo a move") and tab.count(css(".hinted")) == 0
+  expect advice_of(tab).contains("Undo a move") and tab.count(css(".hinted")) == 0
 }
 
 test "the hardest order can be played through by its hints" {

@@ -1,7 +1,7 @@
 // Plays random sessions in the kitchen and on a model, and compares them after every step.
 import random { Rng }
-import test_tabs { BrowserTab, css }
-import ../helpers { advice_of, lay_out, moves, open_muted, rolls, slices }
+import test_tabs { BrowserTab }
+import ../helpers { advice_of, lay_out, moves, open_muted, rolls, slices, square }
 import ../rules/plain { Pastry, pastry_of }
 
 with test_tabs
@@ -36,7 +36,7 @@ fn Model.make_again(edit self) {
   @at = @lists.size - 1
 }
 
-table next_filling(square: Str) -> Str {
+table next_filling(stack: Str) -> Str {
   "d"  => "db"
   "db" => "dc"
   "dc" => "da"
@@ -45,7 +45,7 @@ table next_filling(square: Str) -> Str {
 
 fn press_square(tab: BrowserTab, edit model: Model, edit rng: Rng) {
   (x, y) = (rng.below(model.first.rows[0].size), rng.below(model.first.rows.size))
-  tab.click(css(".line:nth-child({y + 1}) .square:nth-child({x + 2})"))
+  tab.click(square(x, y))
   made = model.made().size
   model.first.rows[y][x] = "{next_filling(model.first.rows[y][x])}"
   model.make_again()

@@ -1,20 +1,21 @@
-import test_tabs { BrowserTab, css }
+import test_tabs { BrowserTab, css, wait }
 import ../helpers {
-  advice_of, lay_out, moves, on_bench, open_muted, play, rolls, rye_moves, rye_sheet, slices,
+  advice_of, hardest_moves, hardest_sheet, lay_out, moves, on_bench, open_muted, play, rolls,
+  rye_link, rye_moves, rye_sheet, slices,
 }
 
 with test_tabs
 
 test "the kitchen opens from any order, and has no Hint or Bake" {
-  tab = open_muted(each("/", "/?order=special-2027-01-08", helpers.rye_link))
-  test_tabs.wait(100ms)
+  tab = open_muted(each("/", "/?order=special-2027-01-08", rye_link))
+  wait(100ms)
   play(tab, [each("Hint", "Bake"), "Make an order"])
   expect on_bench(tab) == "d d d d d d" and moves(tab) == "0 moves"
   for key in ["h", "b"] { tab.press(key) }
   expect not tab.is_visible("Hint") and not tab.is_visible("Bake") and not tab.is_visible("Skip")
   expect advice_of(tab) == "Fold, trim and roll, in up to 5 moves. Then choose a slice."
   tab.back()
-  test_tabs.wait(100ms)
+  wait(100ms)
   expect tab.is_visible("Hint") and tab.is_visible("Bake")
 }
 
@@ -122,11 +123,11 @@ test "a change of filling shows at once, even in the middle of a move" {
   tab = open_muted("/?kitchen")
   play(tab, ["Fold over the back row"])
   tab.click("Roll")
-  test_tabs.wait(each(300ms, 2s))
+  wait(each(300ms, 2s))
   tab.click("Row A, square 1: dough")
   for _ in 0..3 {
     expect on_bench(tab) == "dbd dbd dd dd dd dd" and tab.count(css(".handle")) == 10
-    test_tabs.wait(100ms)
+    wait(100ms)
   }
 }
 
@@ -181,8 +182,8 @@ test "a new filling that only a later roll would meet keeps the earlier roll" {
 
 test "a sixth move is refused, with the reason" {
   tab = open_muted("/")
-  lay_out(tab, helpers.hardest_sheet)
-  play(tab, helpers.hardest_moves + ["Trim"])
+  lay_out(tab, hardest_sheet)
+  play(tab, hardest_moves + ["Trim"])
   expect advice_of(tab) == "That's all 5 moves. Choose a slice, or undo a move."
   play(tab, [each("Trim off the left column", "Roll")])
   expect advice_of(tab).starts_with("A home-made order can't take more than 5 moves.")

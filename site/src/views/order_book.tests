@@ -1,23 +1,22 @@
-import test_tabs { BrowserTab, css, open_blank_tab, open_tab, wait }
+import test_tabs { css, open_blank_tab, open_tab, wait }
 import ../helpers {
-  bake, diagram, follow, inside, listed, moves, open_muted, play, rye_link, rye_name,
+  bake, diagram, first_sheet, follow, inside, listed, moves, name_on_card, open_muted, par_on_card,
+  play, rye_link, rye_moves, rye_name, store_scores, total,
 }
 
 with test_tabs
-
-fn order_name(tab: BrowserTab) -> Text { tab.texts(css(".order-card h2")).join("") }
 
 test "serving an order leads to the next, which starts afresh" {
   tab = open_muted("/")
   play(tab, ["Fold over the right 3 columns", "Trim"])
   bake(tab)
   tab.click("Next order")
-  expect order_name(tab) == "Almond Finger" and diagram(tab, ".order-card") == "dad dcd dad"
+  expect name_on_card(tab) == "Almond Finger" and diagram(tab, ".order-card") == "dad dcd dad"
   expect inside(tab) == "d d d d / da dc da db / d d d d"
   expect moves(tab) == "0 moves" and tab.is_disabled("Undo")
   expect tab.attribute("Fold", "aria-pressed") == "true"
   tab.back()
-  expect order_name(tab) == "Three-Way Turnover"
+  expect name_on_card(tab) == "Three-Way Turnover"
 }
 
 test "the best score is kept, even if the page is left while the pastry bakes" {
@@ -27,7 +26,7 @@ test "the best score is kept, even if the page is left while the pastry bakes" {
   play(tab, ["Fold over the front row", "Trim", "Trim off the right 3 columns"])
   bake(tab)
   tab.visit("/")
-  expect order_name(tab) == "Almond Finger" and tab.texts(css(".total")) == ["★ 3/45"]
+  expect name_on_card(tab) == "Almond Finger" and total(tab) == "★ 3/45"
   tab.click("Order book")
   expect tab.texts(css(".score"))[..2] == ["Best 1, par 1", "Par 2"]
   expect tab.count(css(".orders .earned")) == 3
@@ -43,7 +42,7 @@ test "a half-made pastry is still there after a look at today's special" {
 test "a wrong pastry earns nothing" {
   tab = open_muted("/")
   bake(tab)
-  expect tab.texts(css(".total")) == ["★ 0/45"]
+  expect total(tab) == "★ 0/45"
 }
 
 test "another order can be chosen while a pastry bakes" {
@@ -51,7 +50,7 @@ test "another order can be chosen while a pastry bakes" {
   play(tab, ["Bake", "Order book"])
   expect diagram(tab, ".orders li:nth-child(5)") == "dacd"
   tab.click(css(".orders li:nth-child(5) a"))
-  expect order_name(tab) == "Chocolate Kiss" and tab.count(css("dialog")) == 0
+  expect name_on_card(tab) == "Chocolate Kiss" and tab.count(css("dialog")) == 0
   expect tab.is_visible("Bake")
 }
 
@@ -61,7 +60,7 @@ test "two tabs both keep their scores" {
   play(second, ["Fold over the back row", "Roll"])
   bake(first)
   bake(second)
-  expect first.texts(css(".total")) == ["★ 6/45"] and second.texts(css(".total")) == ["★ 6/45"]
+  expect total(first) == "★ 6/45" and total(second) == "★ 6/45"
 }
 
 test "of two tabs that serve one order, the better score is kept, whichever bakes last" {
@@ -84,7 +83,7 @@ test "a strange address, or scores that can't be read, still give a game" {
   tab = open_muted("/")
   tab.store(:local, "scores", `{"best":{"turnover":-4}}`)
   tab.visit("/?order=pizza")
-  expect order_name(tab) == "Three-Way Turnover" and tab.texts(css(".total")) == ["★ 0/45"]
+  expect name_on_card(tab) == "Three-Way Turnover" and total(tab) == "★ 0/45"
 }
 
 test "today's special can be served, and its address gives a friend the same one" {
@@ -112,14 +111,14 @@ test "today's special goes by the player's own calendar" {
 // The page draws it up in JavaScript, where special.tests runs native code.
 test "a special's address gives its fixed puzzle, and its score is saved under that address" {
   tab = open_muted("/?order=special-2027-01-08")
-  expect order_name(tab) == "Friday Strudel"
+  expect name_on_card(tab) == "Friday Strudel"
   expect inside(tab) == "d da dc d / dc db da d / d db d d"
   expect diagram(tab, ".order-card") == "dbcdad dbcdad dacd dacd"
 
   for _ in 0..4 { play(tab, ["Hint", css(".hinted")]) }
   bake(tab)
   expect tab.stored(:local, "scores") == `{"best":{"special-2027-01-08":4}}`
-  expect tab.texts(css(".total")) == ["★ 0/45"]
+  expect total(tab) == "★ 0/45"
 }
 
 test "choosing the order that has just been baked goes back to its bench" {
@@ -131,16 +130,15 @@ test "choosing the order that has just been baked goes back to its bench" {
 
 test "the last order ends the book, and can be tried again" {
   tab = open_muted("/")
-  others = menu.orders[1..].map(order => "\"{order.id}\":9").join(",")
-  tab.store(:local, "scores", "\{\"best\":\{{others}}}")
+  store_scores(tab, menu.orders[1..].map(order => (order.id, 9)))
   play(tab, ["Fold over the right 3 columns"])
   bake(tab)
   expect tab.is_visible("You've served every order in the book. Bravo, chef!")
-  expect tab.texts(css(".total")) == ["★ 17/45"]
+  expect total(tab) == "★ 17/45"
   tab.click("Try again")
-  expect inside(tab) == helpers.first_sheet and moves(tab) == "0 moves"
+  expect inside(tab) == first_sheet and moves(tab) == "0 moves"
   tab.visit("/")
-  expect order_name(tab) == "Three-Way Turnover"
+  expect name_on_card(tab) == "Three-Way Turnover"
 }
 
 const bun_link = "/?sheet=db-d_d-d&slice=dbd&name=Bun&v=1"
@@ -151,7 +149,7 @@ test "the book lists each home-made puzzle once, under its latest name, with the
   tab = open_muted("/")
   expect listed(tab).is_empty()
   follow(tab, rye_link)
-  play(tab, helpers.rye_moves)
+  play(tab, rye_moves)
   bake(tab)
   follow(tab, bun_link)
   expect listed(tab) == [bun, "{rye} | ★★ | Best 3, par 2"]
@@ -159,7 +157,7 @@ test "the book lists each home-made puzzle once, under its latest name, with the
   expect listed(tab) == ["Again | dad dad dcd dcd dbd dbd | ★★ | Best 3, par 2", bun]
 
   play(tab, ["Order book", css(".home-made li:nth-child(2) a")])
-  expect order_name(tab) == "Bun" and listed(tab)[0] == bun
+  expect name_on_card(tab) == "Bun" and listed(tab)[0] == bun
 }
 
 test "removing a home-made order keeps its score and its pastry, and its link still works" {
@@ -193,7 +191,7 @@ test "a par that's been changed in storage doesn't reach the order's card" {
   tab.store(:local, "home-made", saved.replace(`"par":1`, `"par":4`))
   expect listed(tab) == ["Bun | dbd |  | Par 4"]
   follow(tab, bun_link)
-  expect helpers.par_on_card(tab) == "Par 1" and listed(tab) == [bun]
+  expect par_on_card(tab) == "Par 1" and listed(tab) == [bun]
 }
 
 test "a double click removes only one home-made order" {

@@ -1,5 +1,7 @@
-import test_tabs { BrowserTab, css, role, wait }
-import ../helpers { bake, best_on_card, open_muted, play }
+import test_tabs { BrowserTab, css, wait }
+import ../helpers {
+  bake, best_on_card, diagram, open_muted, par_on_card, play, store_scores, total,
+}
 import ../rules/menu
 
 with test_tabs
@@ -19,14 +21,12 @@ fn serve_in_five(tab: BrowserTab) {
   expect tab.is_visible("Served in 5 moves. Par is 4.")
 }
 
-fn par(tab: BrowserTab) -> Text { tab.texts(css(".order-card .par")).join("") }
-
 test "a special's card shows its best score from when it's first served, and keeps it" {
   tab = open_muted(friday)
-  expect par(tab) == "Par 4" and best_on_card(tab) == ""
+  expect par_on_card(tab) == "Par 4" and best_on_card(tab) == ""
   serve_in_five(tab)
-  expect par(tab) == "Par 4" and best_on_card(tab) == "★★☆ Best 5 moves"
-  expect tab.texts(css(".total")) == ["★ 0/45"]
+  expect par_on_card(tab) == "Par 4" and best_on_card(tab) == "★★☆ Best 5 moves"
+  expect total(tab) == "★ 0/45"
 
   play(tab, ["Try again"] + in_par)
   bake(tab)
@@ -42,7 +42,7 @@ test "a special's card shows its best score from when it's first served, and kee
   tab.reload()
   expect best_on_card(tab) == "★★★ Best 4 moves"
   tab.visit("/?order=special-2027-01-09")
-  expect par(tab) == "Par 4" and best_on_card(tab) == ""
+  expect par_on_card(tab) == "Par 4" and best_on_card(tab) == ""
   tab.back()
   expect best_on_card(tab) == "★★★ Best 4 moves"
 
@@ -59,7 +59,7 @@ test "scores that were already saved show on the cards, and only the book's are 
   tab.visit("/?order=special-2027-01-09")
   expect best_on_card(tab) == "★☆☆ Best 7 moves"
   tab.visit("/?order=baton")
-  expect best_on_card(tab) == "★★☆ Best 4 moves" and tab.texts(css(".total")) == ["★ 2/45"]
+  expect best_on_card(tab) == "★★☆ Best 4 moves" and total(tab) == "★ 2/45"
   tab.click("Order book")
   expect tab.texts(css(".score"))[2] == "Best 4, par 2" and tab.count(css(".orders .earned")) == 2
 }
@@ -68,21 +68,21 @@ test "each card agrees with its order's ticket in the book" {
   set_time_limit(120s)
 
   // Every fifth order is unserved, and the others are from 0 to 3 moves over par.
-  var entries: List<Text> = []
+  var scores = List<(Text, Int)>()
   for index, order in menu.orders {
-    if index % 5 < 4 { entries.push("\"{order.id}\":{order.par + index % 5}") }
+    if index % 5 < 4 { scores.push((order.id, order.par + index % 5)) }
   }
 
   tab = open_muted("/")
-  tab.store(:local, "scores", "\{\"best\":\{{entries.join(",")}}}")
+  store_scores(tab, scores)
   for index, order in menu.orders {
     ticket = ".orders li:nth-child({index + 1})"
     tab.click("Order book")
     (score, earned) = (tab.texts(css("{ticket} .score")), tab.count(css("{ticket} .earned")))
     tab.click(css("{ticket} a"))
-    expect par(tab) == "Par {order.par}"
+    expect par_on_card(tab) == "Par {order.par}"
     if index % 5 == 4 {
-      expect score == [par(tab)] and earned == 0 and best_on_card(tab) == ""
+      expect score == [par_on_card(tab)] and earned == 0 and best_on_card(tab) == ""
     } else {
       (best, stars) = (order.par + index % 5, ["★★★", "★★☆", "★★☆", "★☆☆"][index % 5])
       expect score == ["Best {best}, par {order.par}"]
@@ -110,7 +110,7 @@ test "a best score fits on a phone's card, beside the longest names" {
   id = each("turnover", "special-2027-01-13")
   tab = open_muted("/?order={id}")
   tab.resize(390, 800)
-  tab.store(:local, "scores", "\{\"best\":\{\"{id}\":1000}}")
+  store_scores(tab, [(id, 1000)])
   expect best_on_card(tab) == "★☆☆ Best 1000 moves"
   expect not tab.overflows_horizontally(css("html"))
 
@@ -128,7 +128,7 @@ test "a home-made card shows every layer of a very tall slice, and all of a long
   tab = open_muted("/?sheet={sheet}&slice={tall}-dabd-dabd&name={name}&v=1")
   tab.resize(each(390, 1280), 800)
   wait(100ms)
-  expect helpers.diagram(tab, ".order-card") == "{tall} dabd dabd"
+  expect diagram(tab, ".order-card") == "{tall} dabd dabd"
   frame = tab.bounding_box(css(".order-card .column:first-child .layers"))
   for layer in tab.bounding_boxes(css(".order-card .column:first-child .layer")) {
     expect layer.height >= 5.0

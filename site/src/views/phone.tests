@@ -1,6 +1,9 @@
 // What can be seen and reached on a phone.
-import test_tabs { BoundingBox, BrowserTab, css, open_blank_tab, wait }
-import ../helpers { diagram, finish, lay_out, moves, name_field, par_on_card, play, radio, slices }
+import test_tabs { BoundingBox, BrowserTab, css, open_blank_tab }
+import ../helpers {
+  diagram, finish, follow, lay_out, moves, name_field, par_on_card, play, radio, rye_link, slices,
+  store_scores, total,
+}
 import ../rules/menu
 
 with test_tabs
@@ -112,9 +115,9 @@ test "on any phone, scrolling the page alone reaches every slice, however tall" 
 }
 
 // Taps a square, which should leave the notice of a loss in sight, and every square where it was.
-fn Phone.tap_and_expect_notice(self, square: Str, words: Str) {
+fn Phone.tap_and_expect_notice(self, label: Str, words: Str) {
   squares = @tab.bounding_boxes(css(".square"))
-  @tab.tap(square)
+  @tab.tap(label)
   notices =
     @tab.bounding_boxes(css("p", text: "The new filling would stick to the pin, so {words}"))
   expect notices.any(notice => is_within(notice, @window()))
@@ -185,9 +188,8 @@ test "on any phone, however it's scrolled, the notice is in sight and in nothing
 }
 
 fn Phone.earn_every_star(self) {
-  best = menu.orders.map(order => "\"{order.id}\":{order.par}").join(",")
-  @tab.store(:local, "scores", "\{\"best\":\{{best}}}")
-  expect helpers.total(@tab) == "★ 45/45"
+  store_scores(@tab, menu.orders.map(order => (order.id, Int(order.par))))
+  expect total(@tab) == "★ 45/45"
 }
 
 // Nothing scrolls sideways, and each control in these parts is whole, and clear of the others.
@@ -245,13 +247,13 @@ test "at any width from 320 px, every screen fits, with each button whole" {
     ("/", ["Fold over the right 3 columns", "Bake", "Skip"], page),
     ("/?kitchen", ["5 squares long", "3 rows deep"], page + [".layout", ".finish"]),
     ("/?kitchen", ["Roll", "Finish the order", "Copy link"], ["dialog"]),
-    (helpers.rye_link, ["Order book"], ["dialog"]),
+    (rye_link, ["Order book"], ["dialog"]),
     ("/", ["How to play"], ["dialog"]),
     ("/?sheet=d", [], ["header", ".notice"]),
   )
   phone = open_phone((320, 568))
   phone.earn_every_star()
-  helpers.follow(phone.tab, address)
+  follow(phone.tab, address)
   for button in buttons { play(phone.tab, [button]) }
   for width in widths {
     phone.tab.resize(width, 568)

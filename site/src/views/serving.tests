@@ -1,12 +1,12 @@
 import test_tabs { css, wait }
-import ../helpers { bake, inside, open_muted, play }
+import ../helpers { advice_of, bake, best_on_card, diagram, inside, open_muted, play }
 
 with test_tabs
 
 test "a pastry rises, and only then opens to be judged" {
   tab = open_muted("/")
   play(tab, ["Fold over the right 3 columns"])
-  expect tab.texts(css(".advice")) == ["That's just what was ordered. Into the oven with it!"]
+  expect advice_of(tab) == "That's just what was ordered. Into the oven with it!"
   play(tab, ["Bake"])
   expect tab.is_visible("Rising…")
     and tab.count(css(".seam")) == 0
@@ -37,9 +37,9 @@ test "a wrong pastry is sent back, and the sheet is as it was left" {
 test "a column that matches the order doesn't count" {
   tab = open_muted("/?order=kiss")
   play(tab, ["Fold over the right 2 columns", "Trim", "Trim off the back row"])
-  expect inside(tab) == "d dacd" and helpers.diagram(tab, ".order-card") == "dacd"
+  expect inside(tab) == "d dacd" and diagram(tab, ".order-card") == "dacd"
   bake(tab)
-  expect tab.is_visible("The slice is 1 square too long.") and helpers.best_on_card(tab) == ""
+  expect tab.is_visible("The slice is 1 square too long.") and best_on_card(tab) == ""
 }
 
 test "the cut faces show what was baked, the right way up and mirrored" {

@@ -1,9 +1,9 @@
 import json
 import test_tabs { BrowserTab, css, open_blank_tab, open_tab, wait }
 import ../helpers {
-  bake, best_on_card, diagram, finish, follow, inside, lay_out, listed, moves, name_field,
-  name_on_card, open_muted, par_on_card, play, radio, rye_link, rye_moves, rye_name, rye_sheet,
-  slices, total,
+  advice_of, bake, best_on_card, diagram, finish, follow, hardest_link, hardest_moves,
+  hardest_sheet, inside, lay_out, listed, moves, name_field, name_on_card, open_muted, par_on_card,
+  play, radio, rye_link, rye_moves, rye_name, rye_sheet, slices, total,
 }
 import ../rules/shelf { Shelf }
 
@@ -101,15 +101,15 @@ test "making and serving the twin of an order in the book leaves that order alon
 test "the page shows that it's working out par, and closing the dialog makes nothing" {
   set_time_limit(120s)
   tab = open_muted("/")
-  lay_out(tab, helpers.hardest_sheet)
-  play(tab, helpers.hardest_moves)
+  lay_out(tab, hardest_sheet)
+  play(tab, hardest_moves)
   tab.type(name_field, "Hardest")
   tab.click("Finish the order")
   expect finding(tab).contains("working out par") and tab.count(css(".spinner")) == 1
   play(tab, ["Close"])
   expect listed(tab).is_empty()
   finish(tab)
-  expect finding(tab) == "Par is 5." and tab.value("Link").ends_with(helpers.hardest_link)
+  expect finding(tab) == "Par is 5." and tab.value("Link").ends_with(hardest_link)
 }
 
 test "the row that's shown as chosen is the one that's made, after a reload or a trim" {
@@ -140,8 +140,8 @@ test "changing a filling keeps the chosen row, the name and the focus" {
 test "a change of filling gives a new link and par, and leaves the last order as it was" {
   set_time_limit(120s)
   tab = open_muted("/")
-  lay_out(tab, helpers.hardest_sheet)
-  play(tab, helpers.hardest_moves)
+  lay_out(tab, hardest_sheet)
+  play(tab, hardest_moves)
   tab.type(name_field, "First")
   finish(tab)
   expect finding(tab) == "Par is 5."
@@ -151,7 +151,7 @@ test "a change of filling gives a new link and par, and leaves the last order as
   tab.click("Row A, square 5: chocolate")
   expect tab.is_visible("Row A, square 5: almond paste")
   play(tab, ["Roll"])
-  expect helpers.advice_of(tab).starts_with("A home-made order can't take more than 5 moves.")
+  expect advice_of(tab).starts_with("A home-made order can't take more than 5 moves.")
   expect moves(tab) == "5 moves" and slices(tab) == row
   tab.type(name_field, "Second")
   finish(tab)
@@ -163,7 +163,7 @@ test "a change of filling gives a new link and par, and leaves the last order as
     == ["Second | {row} |  | Par 4", "First | dadabd dadabd dad dad dabdcbd dabdcbd |  | Par 5"]
   play(tab, ["Order book", css(".home-made li:nth-child(2) a")])
   expect name_on_card(tab) == "First" and par_on_card(tab) == "Par 5"
-  expect inside(tab) == helpers.hardest_sheet
+  expect inside(tab) == hardest_sheet
 }
 
 test "it's the new first sheet that mustn't have the slice" {
