@@ -31,15 +31,6 @@ test "every kind of move can be made with the sound on" {
   expect tab.is_visible("The perfect pastry!")
 }
 
-test "the page fits a small phone, with a sheet that fills the bench" {
-  set_time_limit(120s)
-  tab = open_muted("/")
-  tab.resize(340, 700)
-  play(tab, ["Fold over the right 3 columns", "Roll", "Roll"])
-  expect not tab.overflows_horizontally(css("html"))
-  expect tab.bounding_boxes(css("button")).all(box => box.x >= 0.0 and box.x + box.width <= 335.0)
-}
-
 test "nothing that's pressed at random breaks the page" {
   set_time_limit(300s)
   tab = open_muted("/?order=plait")

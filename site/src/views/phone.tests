@@ -1,8 +1,8 @@
 // What can be seen and reached on a phone.
-import test_tabs { BoundingBox, BrowserTab, css, open_blank_tab }
+import test_tabs { BoundingBox, BrowserTab, css, open_blank_tab, wait }
 import ../helpers {
-  diagram, finish, follow, lay_out, moves, name_field, par_on_card, play, radio, rye_link, slices,
-  store_scores, total,
+  diagram, finish, follow, lay_out, moves, name_field, open_muted, par_on_card, play, radio,
+  rye_link, slices, store_scores, total,
 }
 import ../rules/menu
 
@@ -192,9 +192,18 @@ fn Phone.earn_every_star(self) {
   expect total(@tab) == "★ 45/45"
 }
 
-// Nothing scrolls sideways, and each control in these parts is whole, and clear of the others.
+// The page's padding is about 10 px. Whatever comes within half of that of the window's edge has
+// spilled out of its place.
+const least_margin = 5.0
+
+// Nothing scrolls sideways or crowds the window's edge, and each control in these parts is whole,
+// and clear of the others.
 fn Phone.expect_to_fit(self, parts: [Str]) {
   expect not @tab.overflows_horizontally(css("html"))
+  for box in @tab.bounding_boxes(css("button, a, input, .slice")) {
+    expect least_margin <= box.x and box.x + box.width <= @width - least_margin
+  }
+
   var earlier = List<BoundingBox>()
   for part in parts {
     frame = @tab.bounding_box(css(part))
@@ -230,6 +239,48 @@ test "every screen fits a small phone, with no stars or with all of them" {
   phone = open_phone(each((320, 568), (360, 740)))
   if each(false, true) { phone.earn_every_star() }
   phone.expect_every_screen_to_fit()
+}
+
+// With no touch screen, the buttons have other sizes.
+test "the page fits a narrow window, with a sheet that fills the bench" {
+  set_time_limit(120s)
+  tab = open_muted("/")
+  tab.resize(340, 700)
+  play(tab, ["Fold over the right 3 columns", "Roll", "Roll"])
+  Phone { tab, width: 340.0, height: 700.0 }.expect_to_fit(["header", ".bench"])
+}
+
+test "an order can be made by touch on a phone, and every screen fits" {
+  set_time_limit(120s)
+  phone = open_phone((390, 800))
+  tab = phone.tab
+  tab.store(:local, "muted", "false")
+  tab.set_frame_rate(10)
+  for target in [
+    "Make an order",
+    "5 squares long",
+    "3 rows deep",
+    "Row C, square 1: dough",
+    "Fold over the left 2 columns",
+    "Roll",
+    "Roll",
+    radio(2),
+  ] {
+    tab.tap(target)
+    wait(1300ms)
+    phone.expect_to_fit(["header", ".layout", ".bench", ".finish"])
+  }
+
+  tab.type(name_field, "W".repeat(30))
+  for (target, part) in [
+    ("Finish the order", "dialog"), ("Play it", ".bench"), ("Order book", "dialog"),
+  ] {
+    tab.tap(target)
+    wait(1s)
+    phone.expect_to_fit([part])
+  }
+
+  expect diagram(tab, ".home-made") == "d d d d dbd dbd dbd dbd d d d d"
 }
 
 // These include both sides of each width at which the styles change.

@@ -1,5 +1,5 @@
 import json
-import test_tabs { BrowserTab, css, open_blank_tab, open_tab, wait }
+import test_tabs { BrowserTab, css, open_tab, wait }
 import ../helpers {
   advice_of, bake, best_on_card, diagram, finish, follow, hardest_link, hardest_moves,
   hardest_sheet, inside, lay_out, listed, moves, name_field, name_on_card, open_muted, par_on_card,
@@ -268,44 +268,4 @@ test "a screen reader is given each row's layers, and each listed order's" {
   play(tab, ["Close", "Order book"])
   name = tab.name_of(css(".home-made a"))
   expect name.contains(layers) and name.contains("0 of 3 stars")
-}
-
-fn expect_to_fit(tab: BrowserTab) {
-  expect not tab.overflows_horizontally(css("html"))
-  for box in tab.bounding_boxes(css("button, input, a, .slice")) {
-    expect box.x >= 0.0 and box.x + box.width <= 390.0
-  }
-}
-
-test "an order can be made by touch on a phone, and every screen fits" {
-  set_time_limit(120s)
-  tab = open_blank_tab()
-  tab.add_touch_screen()
-  tab.resize(390, 800)
-  tab.visit("/")
-  tab.set_frame_rate(10)
-  for target in [
-    "Make an order",
-    "5 squares long",
-    "3 rows deep",
-    "Row C, square 1: dough",
-    "Fold over the left 2 columns",
-    "Roll",
-    "Roll",
-    radio(2),
-  ] {
-    tab.tap(target)
-    wait(1300ms)
-    expect_to_fit(tab)
-  }
-
-  tab.type(name_field, "W".repeat(30))
-  for target in ["Finish the order", "Play it", "Order book"] {
-    tab.tap(target)
-    wait(1s)
-    expect_to_fit(tab)
-  }
-
-  expect diagram(tab, ".home-made") == "d d d d dbd dbd dbd dbd d d d d"
-  expect not tab.overflows_horizontally(css("dialog"))
 }
