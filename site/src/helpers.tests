@@ -158,6 +158,17 @@ pub fn finish(tab: BrowserTab) {
   wait(100ms)
 }
 
+// What the dialog says of a finished order's par.
+pub fn finding(tab: BrowserTab) -> Text { only_text(tab, ".finding") }
+
+// Opens a whole link in another browser, which has nothing saved.
+pub fn open_as_friend(link: Str) -> BrowserTab {
+  query = link.cut_text("/?").1 else panic("the link has no query")
+  friend = open_tab("/?{query}", browser: "friend")
+  wait(100ms)
+  friend
+}
+
 pub const rye_sheet = "db dc da / d d d / d d d"
 pub const hardest_sheet = "da da da db dc / db da da da db / da db db da db"
 
@@ -170,3 +181,5 @@ pub const hardest_moves: [Str] = [
   "Fold over the left column",
   "Roll",
 ]
+
+

@@ -3,7 +3,8 @@ import json
 import random
 import test_tabs { BrowserTab, css, wait }
 import ../helpers {
-  finish, follow, lay_out, listed, name_field, name_on_card, open_muted, play, radio,
+  finish, follow, lay_out, listed, moves, name_field, name_on_card, open_as_friend, open_muted,
+  play, radio,
 }
 import ../rules/home_made { Link }
 import ../rules/shelf { Entry, Shelf }
@@ -130,4 +131,38 @@ test "only a typed name or a link renames a listed order, whatever another tab d
     entries = names.map((it, called) => "{called} | {it} |  | Par 1")
     expect listed(other).sorted() == entries.sorted()
   }
+}
+
+test "any name of up to 30 characters comes through its link as typed, and a longer one is refused" {
+  name = each(
+    "a+b=c&v=2&order=baton %41 100%",
+    "🥐".repeat(30),
+    "\"שלום\" \\ ../",
+    " x",
+    "..",
+    "a\u{0}b\u{7f}c",
+  )
+  tab = open_muted("/?kitchen")
+  play(tab, ["Roll"])
+  tab.type(name_field, "x".repeat(31))
+  finish(tab)
+  expect tab.has_text(css(".objection"), "too long") and tab.count(css("dialog")) == 0
+  tab.type(name_field, name)
+  tab.press_in(name_field, "enter")
+  wait(100ms)
+  friend = open_as_friend(tab.value("Link"))
+  saved = json.decode<Shelf>(friend.stored(:local, "home-made") else "")
+  expect saved.entries.map(it => it.link.name) == [name] and name_on_card(friend) == name.trim()
+}
+
+test "typing a name sets off no shortcut" {
+  tab = open_muted("/?kitchen")
+  play(tab, ["Fold over the back row", "Roll", "Undo"])
+  for key in ["t", "r", "b", "h", "ctrl+z", "ctrl+shift+z"] {
+    tab.press_in(name_field, key)
+    expect moves(tab) == "1 move" and tab.attribute("Fold", "aria-pressed") == "true"
+  }
+
+  tab.press_in("Fold", "r")
+  expect moves(tab) == "2 moves"
 }

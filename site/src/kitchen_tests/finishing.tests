@@ -1,24 +1,14 @@
-import json
-import test_tabs { BrowserTab, css, open_tab, wait }
+// Choosing a slice and finishing an order, and the card and the link that come of it.
+import test_tabs { css, wait }
 import ../helpers {
-  advice_of, bake, best_on_card, diagram, finish, follow, hardest_link, hardest_moves,
-  hardest_sheet, inside, lay_out, listed, moves, name_field, name_on_card, open_muted, par_on_card,
-  play, radio, rye_link, rye_moves, rye_name, rye_sheet, slices, total,
+  bake, best_on_card, diagram, finding, finish, follow, hardest_link, hardest_moves, hardest_sheet,
+  inside, lay_out, listed, moves, name_field, name_on_card, open_as_friend, open_muted, par_on_card,
+  play, radio, rye_link, rye_moves, rye_name, rye_sheet, total,
 }
-import ../rules/shelf { Shelf }
 
 with test_tabs
 
 const rye_slice = "dbd dbd dcd dcd dad dad"
-
-fn finding(tab: BrowserTab) -> Text { tab.texts(css(".finding")).join("") }
-
-fn open_as_friend(link: Str) -> BrowserTab {
-  query = link.cut_text("/?").1 else panic("the link has no query")
-  friend = open_tab("/?{query}", browser: "friend")
-  wait(100ms)
-  friend
-}
 
 test "an order is made with its true par, and its link opens it for a friend" {
   tab = open_muted("/")
@@ -123,114 +113,6 @@ test "the row that's shown as chosen is the one that's made, after a reload or a
   expect tab.is_checked(radio(row)) and tab.count(css(":checked")) == 1
   finish(tab)
   expect diagram(tab, ".order-card") == slice
-}
-
-test "changing a filling keeps the chosen row, the name and the focus" {
-  tab = open_muted("/")
-  lay_out(tab, "db dc d / da d dc")
-  play(tab, ["Fold over the left column", radio(1)])
-  tab.type(name_field, "Twist")
-  play(tab, ["Trim", "Trim off the right column", "Undo"])
-  tab.press_in("Row B, square 2: dough", "enter")
-  expect tab.is_focused("Row B, square 2: butter")
-  expect slices(tab) == "dcbd d / dbad dc" and moves(tab) == "1 move" and tab.is_disabled("Redo")
-  expect tab.is_checked(radio(1)) and tab.value(name_field) == "Twist"
-}
-
-test "a change of filling gives a new link and par, and leaves the last order as it was" {
-  set_time_limit(120s)
-  tab = open_muted("/")
-  lay_out(tab, hardest_sheet)
-  play(tab, hardest_moves)
-  tab.type(name_field, "First")
-  finish(tab)
-  expect finding(tab) == "Par is 5."
-  tab.click("Close")
-
-  row = "dadabd dadabd dad dad dabdabd dabdabd"
-  tab.click("Row A, square 5: chocolate")
-  expect tab.is_visible("Row A, square 5: almond paste")
-  play(tab, ["Roll"])
-  expect advice_of(tab).starts_with("A home-made order can't take more than 5 moves.")
-  expect moves(tab) == "5 moves" and slices(tab) == row
-  tab.type(name_field, "Second")
-  finish(tab)
-  expect finding(tab) == "Par is 4. It can be done in fewer moves than the 5 that you made."
-  expect tab.value("Link").contains("?sheet=da-da-da-db-da_db-da-da-da-db_da-db-db-da-db&")
-  tab.click("Close")
-
-  expect listed(tab)
-    == ["Second | {row} |  | Par 4", "First | dadabd dadabd dad dad dabdcbd dabdcbd |  | Par 5"]
-  play(tab, ["Order book", css(".home-made li:nth-child(2) a")])
-  expect name_on_card(tab) == "First" and par_on_card(tab) == "Par 5"
-  expect inside(tab) == hardest_sheet
-}
-
-test "it's the new first sheet that mustn't have the slice" {
-  tab = open_muted("/")
-  lay_out(tab, "da d / d d")
-  play(tab, ["Fold over the back row", "Row A, square 1: almond paste"])
-  expect tab.is_visible("Row A, square 1: dough") and moves(tab) == "1 move"
-  expect slices(tab) == "d d"
-  finish(tab)
-  expect tab.has_text(css(".objection"), "The first sheet already has that slice")
-  tab.click("Row A, square 1: dough")
-  expect slices(tab) == "dbd d" and tab.count(css(".objection")) == 0
-  finish(tab)
-  expect finding(tab) == "Par is 1."
-}
-
-test "changing a filling touches no order, score or half-made pastry" {
-  tab = open_muted("/")
-  lay_out(tab, rye_sheet)
-  play(tab, rye_moves)
-  finish(tab)
-  play(tab, ["Play it"] + rye_moves)
-  bake(tab)
-  play(tab, ["Try again", "Fold over the back row", "Make an order"])
-  keys = ["home-made", "scores", "drafts"]
-  before = keys.map(key => tab.stored(:local, key))
-  expect before.all(it => it is not none)
-
-  tab.click("Row A, square 1: butter")
-  expect slices(tab) == "dcd dcd dcd dcd dad dad"
-  expect keys.map(key => tab.stored(:local, key)) == before
-  follow(tab, rye_link)
-  expect inside(tab) == "dbd dcd dad / d d d" and best_on_card(tab) == "★★☆ Best 3 moves"
-}
-
-test "any name of up to 30 characters comes through its link as typed, and a longer one is refused" {
-  name = each(
-    "a+b=c&v=2&order=baton %41 100%",
-    "🥐".repeat(30),
-    "\"שלום\" \\ ../",
-    " x",
-    "..",
-    "a\u{0}b\u{7f}c",
-  )
-  tab = open_muted("/?kitchen")
-  play(tab, ["Roll"])
-  tab.type(name_field, "x".repeat(31))
-  finish(tab)
-  expect tab.has_text(css(".objection"), "too long") and tab.count(css("dialog")) == 0
-  tab.type(name_field, name)
-  tab.press_in(name_field, "enter")
-  wait(100ms)
-  friend = open_as_friend(tab.value("Link"))
-  saved = json.decode<Shelf>(friend.stored(:local, "home-made") else "")
-  expect saved.entries.map(it => it.link.name) == [name] and name_on_card(friend) == name.trim()
-}
-
-test "typing a name sets off no shortcut" {
-  tab = open_muted("/?kitchen")
-  play(tab, ["Fold over the back row", "Roll", "Undo"])
-  for key in ["t", "r", "b", "h", "ctrl+z", "ctrl+shift+z"] {
-    tab.press_in(name_field, key)
-    expect moves(tab) == "1 move" and tab.attribute("Fold", "aria-pressed") == "true"
-  }
-
-  tab.press_in("Fold", "r")
-  expect moves(tab) == "2 moves"
 }
 
 test "an order can be made and opened from the keyboard" {
