@@ -97,6 +97,7 @@ pub const rye_name = "Zoë's <b>Rye</b> & Fig #1?"
 
 // These are published links, so they have to go on working just as they are.
 pub const rye_link = "/?sheet=db-dc-da_d-d-d_d-d-d&slice=dbd-dbd-dcd-dcd-dad-dad&name=Zo%C3%AB%27s%20%3Cb%3ERye%3C%2Fb%3E%20%26%20Fig%20%231%3F&v=1"
+pub const bun_link = "/?sheet=db-d_d-d&slice=dbd&name=Bun&v=1"
 pub const hardest_link = "/?sheet=da-da-da-db-dc_db-da-da-da-db_da-db-db-da-db&slice=dadabd-dadabd-dad-dad-dabdcbd-dabdcbd&name=Hardest&v=1"
 
 // Par is 2, so these are one too many.

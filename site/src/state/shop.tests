@@ -1,17 +1,67 @@
+// Saving scores and half-made pastries, and what becomes of storage that's full or damaged.
 import test_tabs { css }
-import ../helpers { bake, best_on_card, first_sheet, inside, listed, moves, open_muted, play }
+import ../helpers {
+  bake, best_on_card, first_sheet, inside, listed, moves, name_on_card, open_muted, play, total,
+}
 
 with test_tabs
 
-test "a half-made special is there in a new tab, and can be finished" {
-  tab = open_muted("/?order=special-2027-01-08")
-  for _ in 0..3 { play(tab, ["Hint", css(".hinted")]) }
-  tab.close()
+test "the best score is kept, even if the page is left while the pastry bakes" {
+  tab = open_muted("/")
+  play(tab, ["Fold over the right 3 columns", "Bake"])
+  tab.reload()
+  play(tab, ["Fold over the front row", "Trim", "Trim off the right 3 columns"])
+  bake(tab)
+  tab.visit("/")
+  expect name_on_card(tab) == "Almond Finger" and total(tab) == "★ 3/45"
+  tab.click("Order book")
+  expect tab.texts(css(".score"))[..2] == ["Best 1, par 1", "Par 2"]
+  expect tab.count(css(".orders .earned")) == 3
+}
 
-  later = open_muted("/?order=special-2027-01-08")
-  play(later, ["Hint", css(".hinted")])
-  bake(later)
-  expect later.is_visible("Served in 4 moves. Par is 4.")
+test "a wrong pastry earns nothing" {
+  tab = open_muted("/")
+  bake(tab)
+  expect total(tab) == "★ 0/45"
+}
+
+test "two tabs both keep their scores" {
+  (first, second) = (open_muted("/"), open_muted("/?order=baton"))
+  play(first, ["Fold over the right 3 columns"])
+  play(second, ["Fold over the back row", "Roll"])
+  bake(first)
+  bake(second)
+  expect total(first) == "★ 6/45" and total(second) == "★ 6/45"
+}
+
+test "of two tabs that serve one order, the better score is kept, whichever bakes last" {
+  (quick, slow) = (open_muted("/"), open_muted("/"))
+  play(quick, ["Fold over the right 3 columns"])
+  play(slow, ["Fold over the front row", "Trim", "Trim off the right 3 columns"])
+  for tab in each([quick, slow], [slow, quick]) { bake(tab) }
+  expect slow.stored(:local, "scores") == `{"best":{"turnover":1}}`
+}
+
+test "a save keeps the scores of another tab that this one hasn't heard from yet" {
+  tab = open_muted("/")
+  play(tab, ["Fold over the right 3 columns"])
+  tab.store(:local, "scores", `{"best":{"opera":6}}`, is_heard: false)
+  bake(tab)
+  expect tab.stored(:local, "scores") == `{"best":{"opera":6,"turnover":1}}`
+}
+
+test "a strange address, or scores that can't be read, still give a game" {
+  tab = open_muted("/")
+  tab.store(:local, "scores", `{"best":{"turnover":-4}}`)
+  tab.visit("/?order=pizza")
+  expect name_on_card(tab) == "Three-Way Turnover" and total(tab) == "★ 0/45"
+}
+
+test "a half-made pastry is still there after a look at today's special" {
+  tab = open_muted("/?order=opera")
+  play(tab, ["Fold over the back row", "Roll", "Today's special"])
+  tab.back()
+  expect inside(tab) == "dcd dcd dbd dbd dad dad" and moves(tab) == "2 moves"
 }
 
 test "an order that has been served starts afresh" {

@@ -1,5 +1,9 @@
 import test_tabs { css, wait }
-import ../helpers { advice_of, bake, best_on_card, diagram, inside, open_muted, play }
+import ../helpers {
+  advice_of, bake, best_on_card, diagram, first_sheet, inside, moves, name_on_card, open_muted,
+  play, store_scores, total,
+}
+import ../rules/menu
 
 with test_tabs
 
@@ -57,4 +61,30 @@ test "the cut faces show what was baked, the right way up and mirrored" {
     and almond.x > butter.x + 30.0
   expect tab.bounding_box(css(".half.front .almond")).x
     < tab.bounding_box(css(".half.front .butter")).x
+}
+
+test "serving an order leads to the next, which starts afresh" {
+  tab = open_muted("/")
+  play(tab, ["Fold over the right 3 columns", "Trim"])
+  bake(tab)
+  tab.click("Next order")
+  expect name_on_card(tab) == "Almond Finger" and diagram(tab, ".order-card") == "dad dcd dad"
+  expect inside(tab) == "d d d d / da dc da db / d d d d"
+  expect moves(tab) == "0 moves" and tab.is_disabled("Undo")
+  expect tab.attribute("Fold", "aria-pressed") == "true"
+  tab.back()
+  expect name_on_card(tab) == "Three-Way Turnover"
+}
+
+test "the last order ends the book, and can be tried again" {
+  tab = open_muted("/")
+  store_scores(tab, menu.orders[1..].map(order => (order.id, 9)))
+  play(tab, ["Fold over the right 3 columns"])
+  bake(tab)
+  expect tab.is_visible("You've served every order in the book. Bravo, chef!")
+  expect total(tab) == "★ 17/45"
+  tab.click("Try again")
+  expect inside(tab) == first_sheet and moves(tab) == "0 moves"
+  tab.visit("/")
+  expect name_on_card(tab) == "Three-Way Turnover"
 }
