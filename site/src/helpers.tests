@@ -154,6 +154,12 @@ pub const name_field = "Name, up to 30 characters"
 
 pub fn radio(row: Int) -> Text { css(".choice:nth-of-type({row + 1}) input") }
 
+// Reads back the kitchen, in the form "dbd d / d d | 1 move | Slice A | Name".
+pub fn work_in(tab: BrowserTab) -> Text {
+  chosen = tab.texts(css(".choice:has(:checked) b")).join("")
+  "{slices(tab)} | {moves(tab)} | {chosen} | {tab.value(name_field)}"
+}
+
 pub fn finish(tab: BrowserTab) {
   tab.click("Finish the order")
   wait(100ms)
@@ -182,5 +188,3 @@ pub const hardest_moves: [Str] = [
   "Fold over the left column",
   "Roll",
 ]
-
-

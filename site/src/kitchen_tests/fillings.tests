@@ -103,6 +103,22 @@ test "the notice of a dropped roll outlasts more presses of squares, until work 
   expect advice_of(tab).starts_with("Fold, trim and roll") and tab.count(css(".refused")) == 0
 }
 
+test "a refusal takes the place of the notice, and the next press of a square clears both" {
+  tab = open_muted("/")
+  lay_out(tab, "d d / d d / d d")
+  play(tab, [radio(2), "Roll", "Trim", "Trim off the back row"])
+  expect tab.is_checked(radio(0))
+  tab.click(square(0, 0))
+  expect moves(tab) == "0 moves" and tab.is_checked(radio(2))
+  expect advice_of(tab).ends_with("so a roll and the move after it were dropped.")
+  tab.click("Roll")
+  expect advice_of(tab)
+    == "That filling would stick to the pin. Cover it or trim it off before you roll."
+  tab.click(square(0, 0))
+  expect slices(tab) == "dc d / d d / d d"
+  expect advice_of(tab) == "Pull the spare part away, or press the arrow that points to it."
+}
+
 // The fold's overhang turns row A's last square upside down, and the second fold turns it up again.
 test "a new filling that only a later roll would meet keeps the earlier roll" {
   tab = open_muted("/?kitchen")

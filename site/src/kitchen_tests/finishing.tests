@@ -73,6 +73,21 @@ test "a slice that the first sheet has is refused, until another is chosen" {
   expect finding(tab) == "Par is 1." and diagram(tab, ".order-card") == "dbd dad dcd"
 }
 
+test "a slice is refused before a name is, and a name that's too long is left as it was typed" {
+  (tab, name) = (open_muted("/"), "x".repeat(31))
+  lay_out(tab, "d d d / db dc da / d d d")
+  play(tab, ["Fold over the front row"])
+  tab.type(name_field, name)
+  finish(tab)
+  expect tab.texts(css(".objection"))
+    == ["The first sheet already has that slice, so there'd be nothing to do."]
+  tab.click(radio(1))
+  expect tab.count(css(".objection")) == 0
+  finish(tab)
+  expect tab.texts(css(".objection")) == ["That name is too long. It can have up to 30 characters."]
+  expect tab.value(name_field) == name and listed(tab).is_empty()
+}
+
 test "making and serving the twin of an order in the book leaves that order alone" {
   tab = open_muted("/?order=baton")
   play(tab, ["Fold over the back row"])

@@ -1,8 +1,8 @@
 // Making moves at the kitchen's bench.
 import test_tabs { css, wait }
 import ../helpers {
-  advice_of, hardest_moves, hardest_sheet, lay_out, moves, on_bench, open_muted, play, rolls,
-  rye_link, rye_moves, rye_sheet,
+  advice_of, hardest_moves, hardest_sheet, lay_out, moves, name_field, on_bench, open_muted, play,
+  radio, rolls, rye_link, rye_moves, rye_sheet, work_in,
 }
 
 with test_tabs
@@ -62,4 +62,19 @@ test "a single square can still be a maker's slice" {
   lay_out(tab, "db d / d d")
   play(tab, ["Fold over the back row", "Fold over the left column"])
   expect advice_of(tab) == "There's only one square left. Choose it as the slice, or undo a move."
+}
+
+test "slice A stands in while the chosen row is gone, and the name stays throughout" {
+  tab = open_muted("/")
+  lay_out(tab, "db d / dc d / da d")
+  play(tab, ["Fold over the left column", radio(2)])
+  tab.type(name_field, "Bun")
+  play(tab, ["Trim", "Trim off the back row"])
+  expect work_in(tab) == "dcd / dad | 2 moves | Slice A | Bun"
+  tab.click("Undo")
+  expect work_in(tab) == "dbd / dcd / dad | 1 move | Slice C | Bun"
+  tab.click("2 rows deep")
+  expect work_in(tab) == "db d / dc d | 0 moves | Slice A | Bun"
+  tab.click("3 rows deep")
+  expect work_in(tab) == "db d / dc d / d d | 0 moves | Slice C | Bun"
 }

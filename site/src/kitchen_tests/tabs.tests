@@ -2,17 +2,11 @@
 import random { Rng }
 import test_tabs { BrowserTab, css, open_blank_tab }
 import ../helpers {
-  diagram, finish, lay_out, listed, moves, name_field, name_on_card, open_muted, par_on_card, play,
-  radio, slices, square,
+  diagram, finish, lay_out, listed, name_field, name_on_card, open_muted, par_on_card, play, radio,
+  square, work_in,
 }
 
 with test_tabs
-
-// Reads back the kitchen, in the form "dbd d / d d | 1 move | Slice A | Name".
-fn work_in(tab: BrowserTab) -> Text {
-  chosen = tab.texts(css(".choice:has(:checked) b")).join("")
-  "{slices(tab)} | {moves(tab)} | {chosen} | {tab.value(name_field)}"
-}
 
 const twist = "dcbd d / dad dc | 1 move | Slice A | Twist"
 const other = "db dc d d / da d dc d | 0 moves | Slice B | Other"

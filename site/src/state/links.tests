@@ -1,7 +1,7 @@
 import test_tabs { css, open_tab, wait }
 import ../helpers {
-  bake, best_on_card, diagram, follow, hardest_link, inside, moves, name_on_card, open_muted,
-  par_on_card, play, rye_link, rye_moves, rye_name, total,
+  bake, best_on_card, diagram, follow, hardest_link, inside, lay_out, listed, moves, name_on_card,
+  open_muted, par_on_card, play, rye_link, rye_moves, rye_name, slices, total,
 }
 
 with test_tabs
@@ -71,6 +71,22 @@ test "a link that's cut short never opens another puzzle" {
 test "an address that names an order keeps it, whatever else it holds" {
   tab = open_tab("{rye_link}&order=baton")
   expect name_on_card(tab) == "Sharing Baton"
+}
+
+test "an address opens its order, else the kitchen, else its link, else the first order waiting" {
+  tab = open_muted("/")
+  lay_out(tab, "db d / d d")
+  play(tab, ["Fold over the left column"])
+  follow(tab, "/?kitchen&sheet=db-d_d-d&slice=dbd&name=Bun&v=1")
+  expect slices(tab) == "dbd / d" and moves(tab) == "1 move" and listed(tab).is_empty()
+  follow(tab, "/?kitchen&order=kiss")
+  expect name_on_card(tab) == "Chocolate Kiss"
+  follow(tab, "/?slice=dbd")
+  expect tab.is_visible("This link is no good")
+  tab.click("Make an order")
+  expect slices(tab) == "dbd / d" and moves(tab) == "1 move"
+  follow(tab, "/?name=Bun&v=1")
+  expect name_on_card(tab) == "Three-Way Turnover" and tab.address().ends_with("/?order=turnover")
 }
 
 test "the page shows that it's checking a link, and can be left meanwhile" {

@@ -90,6 +90,17 @@ test "a tab that changes nothing on its bench leaves another tab's pastry saved"
   expect inside(busy) == "dcd dad dcd" and moves(busy) == "1 move"
 }
 
+test "serving an order leaves the different pastry that another tab has saved for it" {
+  (first, second) = (open_muted("/?order=baton"), open_muted("/?order=baton"))
+  play(first, ["Fold over the back row", "Roll"])
+  play(second, ["Trim", "Trim off the left column"])
+  bake(first)
+  expect first.count(css(".receipt .earned")) == 3
+  first.reload()
+  expect inside(first) == "d d / da dc" and moves(first) == "1 move" and first.is_enabled("Undo")
+  expect best_on_card(first) == "★★★ Best 2 moves"
+}
+
 test "saved moves are played only as far as the rules allow" {
   (saved_moves, expected) = each(
     (`[{"fold":{"side":"back","line":1}},"roll"]`, "dcd dcd dad dad dcd dcd"),

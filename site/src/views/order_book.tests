@@ -57,6 +57,25 @@ test "removing a home-made order keeps its score and its pastry, and its link st
   expect listed(tab) == ["{rye} | ★★★ | Best 2, par 2", bun] and moves(tab) == "1 move"
 }
 
+test "a removed order stays on the bench, and is listed whenever it's opened again" {
+  tab = open_muted("/")
+  follow(tab, bun_link)
+  play(tab, ["Order book", "Remove Bun", "Close"])
+  expect name_on_card(tab) == "Bun" and listed(tab).is_empty()
+  tab.reload()
+  wait(100ms)
+  expect listed(tab) == [bun]
+  play(tab, ["Order book", "Remove Bun", "Close", "Today's special"])
+  tab.back()
+  wait(100ms)
+  expect listed(tab) == [bun]
+
+  // This is the same puzzle, and a link renames it even with a blank name.
+  follow(tab, "/?sheet=db-d_d-d&slice=ddbbd&name=&v=1")
+  expect name_on_card(tab) == "Home-Made Pastry" and par_on_card(tab) == "Par 1"
+  expect listed(tab) == ["Home-Made Pastry | dbd |  | Par 1"]
+}
+
 test "two tabs that open links at once both list theirs, and choosing the one in hand puts it first" {
   (first, second) = (open_muted(rye_link), open_muted(bun_link))
   wait(100ms)

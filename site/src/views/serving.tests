@@ -1,7 +1,7 @@
 import test_tabs { css, wait }
 import ../helpers {
-  advice_of, bake, best_on_card, diagram, first_sheet, inside, moves, name_on_card, open_muted,
-  play, store_scores, total,
+  advice_of, bake, best_on_card, bun_link, diagram, first_sheet, follow, inside, moves,
+  name_on_card, open_muted, play, store_scores, total,
 }
 import ../rules/menu
 
@@ -36,6 +36,25 @@ test "a wrong pastry is sent back, and the sheet is as it was left" {
     and tab.count(css(".receipt .stars")) == 0
   tab.click("Back to the bench")
   expect inside(tab) == "dbd dcd dad d d d / db dc da d d d"
+}
+
+test "each bake gets its own verdict, and the card keeps the best" {
+  tab = open_muted("/")
+  play(tab, ["Trim", "Trim off the right 3 columns"])
+  bake(tab)
+  expect tab.is_visible("3 stacks have the wrong layers.")
+  play(tab, ["Back to the bench", "Trim off the left column"])
+  bake(tab)
+  expect tab.is_visible("The slice is 1 square too short.")
+  play(tab, ["Back to the bench", "Undo", "Fold", "Fold over the back row"])
+  bake(tab)
+  expect tab.is_visible("Delicious!") and tab.count(css(".receipt .earned")) == 2
+
+  play(tab, ["Try again", "Trim", "Trim off the right column", "Trim off the right 2 columns"])
+  play(tab, ["Trim off the front row", "Fold", "Fold over the back row"])
+  bake(tab)
+  expect tab.is_visible("Worth the wait!") and tab.count(css(".receipt .earned")) == 1
+  expect best_on_card(tab) == "★★☆ Best 2 moves"
 }
 
 test "a column that matches the order doesn't count" {
@@ -74,6 +93,19 @@ test "serving an order leads to the next, which starts afresh" {
   expect tab.attribute("Fold", "aria-pressed") == "true"
   tab.back()
   expect name_on_card(tab) == "Three-Way Turnover"
+}
+
+test "a home-made order leads to the first that's waiting in the book, and adds no stars" {
+  tab = open_muted("/")
+  play(tab, ["Fold over the right 3 columns"])
+  bake(tab)
+  follow(tab, bun_link)
+  play(tab, ["Fold over the left column"])
+  bake(tab)
+  expect tab.count(css(".receipt .earned")) == 3
+  tab.click("Next order")
+  expect name_on_card(tab) == "Almond Finger" and tab.address().ends_with("/?order=finger")
+  expect total(tab) == "★ 3/45"
 }
 
 test "the last order ends the book, and can be tried again" {
