@@ -19,35 +19,46 @@ pub const default_name = "Home-Made Pastry"
 // A square starts with two layers at most, and a move can only double the tallest stack.
 const max_layers = 64
 
-// What a maker asks for. It's an order only once `solved` has found a way to fill it.
-pub data Design { layout: Layout, slice: Row, name: Text }
+// A first sheet and the slice to make from it, whatever it's called.
+pub data Puzzle { layout: Layout, slice: Row }
+
+// A puzzle under the name that its card and its link have.
+pub data Design { puzzle: Puzzle, name: Text }
 
 // A design as it's written in an address or in storage, where anyone may have changed it.
 pub data Link { sheet: Text, slice: Text, name: Text }
 pub Link is Json
 
-pub fn is_named(typed: Str) -> Bool { not unicode.trim(typed).is_empty() }
+// What's in the name's field, or in a link.
+pub type TypedName = blank | given(Text)
 
 // Returns none if it's too long, or has a line break, which the name's field can't hold.
-pub fn name_from(typed: Str) -> Text? {
-  if not is_named(typed) { return default_name }
+pub fn read_name(typed: Str) -> TypedName? {
+  if unicode.trim(typed).is_empty() { return :blank }
   if typed.has('\n') or typed.has('\r') { return none }
   if unicode.grapheme_count(typed) > max_name_length { return none }
-  typed
+  :given(typed)
 }
 
 pub fn Design.link(self) -> Link {
-  Link { sheet: letters.write_layout(@layout), slice: letters.write_row(@slice), name: @name }
+  Link {
+    sheet: letters.write_layout(@puzzle.layout),
+    slice: letters.write_row(@puzzle.slice),
+    name: @name,
+  }
 }
 
 pub fn Link.design(self) -> Design? {
   slice = (try letters.read_row(@slice)).map(stack => merged(stack))
   if slice.any(stack => stack.size > max_layers) { return none }
-  Design { layout: try letters.read_layout(@sheet), slice, name: try name_from(@name) }
+  Design {
+    puzzle: Puzzle { layout: try letters.read_layout(@sheet), slice },
+    name: if (try read_name(@name)) is :given(name) { name } else { default_name },
+  }
 }
 
 // Scores and half-made pastries are saved under this, so it mustn't change.
-pub fn Design.id(self) -> Text {
+pub fn Puzzle.id(self) -> Text {
   claim result.bytes == id_of_puzzle(@layout.sheet, @slice)
 
   seen = @slice.map(stack => merged(stack))
@@ -55,47 +66,54 @@ pub fn Design.id(self) -> Text {
   "home-made:{letters.write_layout(@layout)}:{if far < near { far } else { near }}"
 }
 
-// This takes par on trust, so it's only for showing. An order to play comes from `solved`.
+// This takes par on trust, so it's only for showing. An order to play comes from a Solution.
 pub fn Design.with_par(self, par: Size) -> Order {
   Order {
-    id: @id(),
+    id: @puzzle.id(),
     name: @name,
     customer: "a friend",
     wish: "Dreamed up in the test kitchen.",
-    sheet: @layout.sheet,
-    slice: @slice,
+    sheet: @puzzle.layout.sheet,
+    slice: @puzzle.slice,
     par,
   }
 }
 
+// A puzzle that the kitchen could have made, with a shortest way to fill it.
+pub type Solution { pub readonly puzzle: Puzzle, way: Way }
+  claim @way.start == @puzzle.layout.sheet and @way.slice == @puzzle.slice
+  claim 1 <= @way.moves.size <= 5 and can_fill(@way.start, @way.slice, @way.moves.size)
+
 // This can take seconds.
-pub fn Design.solved(self) -> Order? {
-  // It's an order exactly when the kitchen could have made it.
+pub fn Puzzle.solve(self) -> Solution? {
+  // It makes an order exactly when the kitchen could have made it.
   claim (result is not none)
     == (can_fill(@layout.sheet, @slice, 5) and not has_order(@layout.sheet, @slice))
-  claim if result is some(order) {
-    order.sheet == @layout.sheet
-      and order.slice == @slice
-      and order.name == @name
-      and order.id.bytes == id_of_puzzle(order.sheet, order.slice)
-  }
-
-  // Whatever its link said, it can be filled in par, and in no fewer moves.
-  claim if result is some(order) {
-    1 <= order.par <= 5
-      and can_fill(order.sheet, order.slice, order.par)
-      and not can_fill(order.sheet, order.slice, order.par - 1)
-  }
-
-  // Its hints have a way to follow.
-  claim if result is some(order) {
-    order.way is some(way)
-      and way.start == order.sheet
-      and way.slice == order.slice
-      and way.moves.size == order.par
-  }
+  claim if result is some(solution) { solution.puzzle == self }
 
   way = try Way.find(@layout.sheet, @slice, max_moves)
   if way.moves.is_empty() { return none }
-  Order { ..@with_par(way.moves.size), way }
+  Solution { puzzle: self, way }
+}
+
+pub fn Solution.par(self) -> Size { @way.moves.size }
+
+pub fn Solution.order(self, name: Str) -> Order {
+  claim result.sheet == @puzzle.layout.sheet
+    and result.slice == @puzzle.slice
+    and result.name == name
+    and result.id.bytes == id_of_puzzle(result.sheet, result.slice)
+
+  // Whatever its link said, it can be filled in par, and in no fewer moves.
+  claim 1 <= result.par <= 5
+    and can_fill(result.sheet, result.slice, result.par)
+    and not can_fill(result.sheet, result.slice, result.par - 1)
+
+  // Its hints have a way to follow.
+  claim result.way is some(way)
+    and way.start == result.sheet
+    and way.slice == result.slice
+    and way.moves.size == result.par
+
+  Order { ..Design { puzzle: @puzzle, name }.with_par(@par()), way: @way }
 }

@@ -16,9 +16,12 @@ pub const hardest = Link {
   name: "Hardest",
 }
 
-pub fn order_of(link: Link) -> Order? { (try link.design()).solved() }
+pub fn order_of(link: Link) -> Order? {
+  design = try link.design()
+  design.puzzle.solve()?.order(design.name)
+}
 
-fn id_of(link: Link) -> Text { link.design()?.id() else panic("not a design") }
+fn id_of(link: Link) -> Text { link.design()?.puzzle.id() else panic("not a design") }
 
 test "par is the fewest moves possible" {
   set_time_limit(120s)
@@ -56,11 +59,15 @@ test "a link that the kitchen couldn't have made has no order" {
 
 test "a name is kept as typed, and is counted as a reader would" {
   typed = each(rye.name, "  spaced   out ", "x".repeat(30), "👩‍🍳".repeat(30), "e\u{308}".repeat(30))
-  expect name_from(typed) == typed
+  expect read_name(typed) == :given(typed)
 }
 
-expect name_from("🥐".repeat(31)) is none
-expect name_from(each("", "   ", "\u{a0}\u{3000}")) == "Home-Made Pastry"
+expect read_name("🥐".repeat(31)) is none
+
+test "a name of only spaces is blank, and a link with one is for a Home-Made Pastry" {
+  name = each("", "   ", "\u{a0}\u{3000}")
+  expect read_name(name) == :blank and Link { ..rye, name }.design()?.name == "Home-Made Pastry"
+}
 
 test "a published link keeps its puzzle and its id" {
   order = order_of(rye) else panic("there's no order")

@@ -1,7 +1,7 @@
 // What a maker has done to their first sheet in the test kitchen.
 import json { Json }
 import ./attempt { counts_from_the_start, is_reached }
-import ./home_made { Design, max_moves }
+import ./home_made { Puzzle, TypedName, max_moves }
 import ./judging { matches }
 import ./layers { merged }
 import ./layout { Layout }
@@ -41,7 +41,7 @@ pub fn Trial.after(self, move: Move) -> Trial {
 
 pub type Objection = already_there | name_too_long
 
-pub fn Trial.design(self, row: Int, typed_name: Str) -> Design {
+pub fn Trial.puzzle(self, row: Int) -> Puzzle {
   require 0 <= row < @sheet.depth()
   claim (fails :already_there) == has_order(@layout.sheet, @sheet.rows[row])
   claim if succeeds {
@@ -58,8 +58,19 @@ pub fn Trial.design(self, row: Int, typed_name: Str) -> Design {
   prove matches(@sheet.rows[row], slice)
   proof counts_from_the_start(@layout.sheet, @sheet, slice, @moves, 0)
   if solver.is_solved(@layout.sheet, slice) { fail Objection.already_there }
-  name = home_made.name_from(typed_name) else fail Objection.name_too_long
-  Design { layout: @layout, slice, name }
+  Puzzle { layout: @layout, slice }
+}
+
+// What a maker hands in. It has no par yet, and a blank name is still blank.
+pub data Proposal { puzzle: Puzzle, name: TypedName }
+
+pub fn Trial.propose(self, row: Int, typed_name: Str) -> Proposal {
+  require 0 <= row < @sheet.depth()
+  claim (fails :already_there) == has_order(@layout.sheet, @sheet.rows[row])
+  claim if succeeds { result.puzzle == @puzzle(row) }
+
+  puzzle = @puzzle(row)
+  Proposal { puzzle, name: home_made.read_name(typed_name) else fail Objection.name_too_long }
 }
 
 // The kitchen's work, as it's saved. The moves are played again by the rules, as a draft's are.

@@ -2,9 +2,10 @@
 import browser
 import router
 import worker
-import ../rules/home_made { Design, Link }
+import ../rules/home_made { Link, Puzzle, Solution }
 import ../rules/menu { Order }
 import ../rules/shelf { Entry }
+import ../rules/trial { Proposal }
 import ./game
 import ./shop
 
@@ -14,24 +15,25 @@ pub var is_no_good = false
 pub fn open(link: Link?) {
   @is_no_good = false
   game.put_away()
-  if link?.design() is some(design) and await solve(design) is some(order) {
-    shop.list(Entry.of(design, order.par))
-    game.take_up(order)
+  if link?.design() is some(design) and await solve(design.puzzle) is some(solution) {
+    shop.list(Entry.of(design, solution.par()))
+    game.take_up(solution.order(design.name))
   } else {
     @is_no_good = true
   }
 }
 
-pub fn make(design: Design) -> Order {
-  is_named = home_made.is_named(shop.notes.name)
-  order = await solve(design) else panic("the maker's own moves fill it")
+pub data Made { order: Order, link: Link }
 
-  // A blank name is settled only now, since another tab may have listed the puzzle meanwhile.
-  name = shop.list_made(Entry.of(design, order.par), is_named)
+pub fn make(proposal: Proposal) -> Made {
+  solution = await solve(proposal.puzzle) else panic("the maker's own moves fill it")
+
+  // The name is settled only now, since another tab may have listed the puzzle meanwhile.
+  design = shop.list_made(proposal, solution.par())
 
   // The name is used up, so that the next order doesn't take it by accident.
   shop.keep_name("")
-  Order { ..order, name }
+  Made { order: solution.order(design.name), link: design.link() }
 }
 
 pub fn to_share(link: Link) -> Text {
@@ -39,6 +41,6 @@ pub fn to_share(link: Link) -> Text {
 }
 
 // The search runs off the page's thread, unless the worker's script can't be loaded.
-fn solve(design: Design) -> Order? {
-  if await worker.run(() => design.solved()) is some(answer) { answer } else { design.solved() }
+fn solve(puzzle: Puzzle) -> Solution? {
+  if await worker.run(() => puzzle.solve()) is some(answer) { answer } else { puzzle.solve() }
 }

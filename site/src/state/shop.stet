@@ -5,12 +5,12 @@ import storage
 import time
 import ../rules/attempt { Attempt }
 import ../rules/drafts { Drafts }
-import ../rules/home_made { Link }
+import ../rules/home_made { Design, Link, Puzzle }
 import ../rules/menu { Order }
 import ../rules/scores { Scores }
 import ../rules/shelf { Entry, Shelf }
 import ../rules/special
-import ../rules/trial { Notes, Trial }
+import ../rules/trial { Notes, Proposal, Trial }
 
 live saved = storage.slot("scores", Scores())
 pub live record = @saved.value
@@ -28,10 +28,10 @@ pub live listed = @saved_shelf.value.entries
 
 pub fn list(entry: Entry) { @saved_shelf.change(it => it.put(entry)) }
 pub fn unlist(id: Text) { @saved_shelf.change(it => it.remove(id)) }
-pub fn name_for(id: Str) -> Text { @saved_shelf.value.name_for(id) }
+pub fn name_if_blank(puzzle: Puzzle) -> Text { @saved_shelf.value.name_for(puzzle, :blank) }
 
-pub fn list_made(entry: Entry, is_named: Bool) -> Text {
-  @saved_shelf.change(it => it.put_made(entry, is_named))
+pub fn list_made(proposal: Proposal, par: Size) -> Design {
+  @saved_shelf.change(it => it.put_made(proposal.puzzle, proposal.name, par))
 }
 
 // Each tab has its own work in the kitchen. The work that was last changed in any tab is kept too,

@@ -1,19 +1,19 @@
 // The dialog that works out a new order's par, and then hands over its link.
 import icons { Icon }
-import ../rules/home_made { Design, Link }
-import ../rules/menu { Order }
-import ../state/links
+import ../rules/home_made { Link }
+import ../rules/trial { Proposal }
+import ../state/links { Made }
 import ../state/shop
 import ./order_card { OrderCard }
 import ./panel { Panel }
 
 // `moves` is how many the maker made.
-pub view NewOrder(design: Design, moves: Size, on.close) {
-  var made: Order? = none
+pub view NewOrder(proposal: Proposal, moves: Size, on.close) {
+  var made: Made? = none
   var notice = ""
 
   // Closing the dialog stops this.
-  task find_par { @made = await links.make(design) }
+  task find_par { @made = await links.make(proposal) }
 
   action copy_link(link: Link) {
     skip if running
@@ -27,7 +27,7 @@ pub view NewOrder(design: Design, moves: Size, on.close) {
 
   <Panel title="Your order" on.close={on.close()}>
     <p class="finding" role="status">
-      if @made is some(order) {
+      if @made is some(Made { order, .. }) {
         "Par is {order.par}."
         if order.par < moves {
           " It can be done in fewer moves than the {moves} that you made."
@@ -37,8 +37,7 @@ pub view NewOrder(design: Design, moves: Size, on.close) {
         " The chef is working out par…"
       }
     </p>
-    if @made is some(order) {
-      link = Link { ..design.link(), name: order.name }
+    if @made is some(Made { order, link }) {
       <div><OrderCard order={order}/></div>
       <label>"Link" <input readonly value={links.to_share(link)}/></label>
       <div class="row">

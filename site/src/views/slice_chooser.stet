@@ -1,6 +1,6 @@
 // Where a maker chooses a row as their order's slice, and names it.
-import ../rules/home_made { Design, max_name_length }
-import ../rules/trial { Objection, Trial }
+import ../rules/home_made { default_name, max_name_length }
+import ../rules/trial { Objection, Proposal, Trial }
 import ../state/shop
 import ./new_order { NewOrder }
 import ./slice { SliceDiagram }
@@ -8,7 +8,7 @@ import ./words { row_name }
 
 pub view SliceChooser(trial: Trial) {
   var objection: Objection? = none
-  var finished: Design? = none
+  var finished: Proposal? = none
 
   // A move may have taken away the row that was chosen.
   live chosen = if shop.notes.row < trial.sheet.depth() { shop.notes.row } else { 0 }
@@ -20,7 +20,7 @@ pub view SliceChooser(trial: Trial) {
   }
 
   fn finish() {
-    @finished = trial.design(@chosen, shop.notes.name) catch reason {
+    @finished = trial.propose(@chosen, shop.notes.name) catch reason {
       @objection = reason
       Window.scroll_into_view("objection")
       return
@@ -56,14 +56,14 @@ pub view SliceChooser(trial: Trial) {
       <p id="objection" class="objection" role="alert">{explain(reason)}</p>
     }
   </form>
-  if @finished is some(design) {
-    <NewOrder design={design} moves={trial.moves.size} on.close={@finished = none}/>
+  if @finished is some(proposal) {
+    <NewOrder proposal={proposal} moves={trial.moves.size} on.close={@finished = none}/>
   }
 }
 
 fn suggested_name(trial: Trial, row: Int) -> Text {
-  design = trial.design(row, "") catch _ { return home_made.default_name }
-  shop.name_for(design.id())
+  puzzle = trial.puzzle(row) catch _ { return default_name }
+  shop.name_if_blank(puzzle)
 }
 
 fn explain(objection: Objection) -> Text {

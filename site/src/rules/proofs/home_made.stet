@@ -25,7 +25,7 @@ proof fn faces_are_told_apart(a: [Stack], b: [Stack]) {
   prove matches(a, b) == (seen_a == seen_b or seen_a == seen_b.reversed())
 }
 
-pub proof fn only_the_same_puzzle_shares_an_id(a: Design, b: Design) {
+pub proof fn only_the_same_puzzle_shares_an_id(a: Puzzle, b: Puzzle) {
   require a.slice.size > 0 and b.slice.size > 0
   claim (id_of_puzzle(a.layout.sheet, a.slice) == id_of_puzzle(b.layout.sheet, b.slice))
     == (a.layout.sheet == b.layout.sheet and matches(a.slice, b.slice))
