@@ -7,6 +7,7 @@ import ./rules/solver { has_order }
 import ./state/baker
 import ./state/game
 import ./state/keys
+import ./state/kitchen
 import ./state/links
 import ./state/oven
 import ./state/shop
@@ -42,10 +43,10 @@ task follow_address {
 }
 
 // Back can restore a page just as it was left, though its tab has worked in the kitchen since.
-task follow_notes {
-  restart on shop.notes
+task follow_kitchen_work {
+  restart on kitchen.work
 
-  if game.trial is some(trial) and not shop.notes.are_of(trial) { open_kitchen() }
+  if game.trial is some(trial) and not kitchen.work.is_of(trial) { open_kitchen() }
 }
 
 fn open_kitchen() {

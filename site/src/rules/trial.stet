@@ -1,11 +1,9 @@
 // What a maker has done to their first sheet in the test kitchen.
-import json { Json }
 import ./attempt { counts_from_the_start, is_reached }
 import ./home_made { Puzzle, TypedName, max_moves }
 import ./judging { matches }
 import ./layers { merged }
 import ./layout { Layout }
-import ./letters
 import ./sheet { Move, Refusal, Sheet, allows, have_one_shape, is_covered, is_step }
 import ./solver { can_fill, has_order }
 
@@ -71,19 +69,4 @@ pub fn Trial.propose(self, row: Int, typed_name: Str) -> Proposal {
 
   puzzle = @puzzle(row)
   Proposal { puzzle, name: home_made.read_name(typed_name) else fail Objection.name_too_long }
-}
-
-// The kitchen's work, as it's saved. The moves are played again by the rules, as a draft's are.
-pub data Notes { sheet: Text = "", moves: List<Move> = [], row: Size = 0, name: Text = "" }
-pub Notes is Json
-
-pub fn Notes.layout(self) -> Layout { letters.read_layout(@sheet) else Layout.plain() }
-
-pub fn Notes.are_of(self, trial: Trial) -> Bool {
-  @layout() == trial.layout and @moves == trial.moves
-}
-
-pub fn Notes.keep(edit self, trial: Trial) {
-  @sheet = letters.write_layout(trial.layout)
-  @moves = trial.moves
 }

@@ -4,30 +4,31 @@ import ../rules/attempt { Attempt }
 import ../rules/menu { Order }
 import ../rules/sheet { Move, Refusal, Sheet, sheet_of }
 import ../rules/trial { Trial, only_a_roll_can_be_stopped }
+import ./kitchen
 import ./shop
 
 // The bench is idle, and out of sight, while a link is checked or if it's no good.
 type Job = idle | order(Attempt) | trial(Trial)
 
-data Work { job: Job, history: undo.History<Job> }
+data InHand { job: Job, history: undo.History<Job> }
 
 const scrap = sheet_of("d")
 
-var work = match shop.request {
+var in_hand = match shop.request {
   :order(id) => resume(shop.order_for(id))
-  :home_made(_) => Work(:idle)
+  :home_made(_) => InHand(:idle)
   :kitchen => resume_trial()
 }
 
-pub live attempt: Attempt? = if @work.job is :order(begun) { begun } else { none }
+pub live attempt: Attempt? = if @in_hand.job is :order(begun) { begun } else { none }
 pub live order = @attempt?.order
-pub live trial: Trial? = if @work.job is :trial(begun) { begun } else { none }
-pub live is_idle = @work.job is :idle
+pub live trial: Trial? = if @in_hand.job is :trial(begun) { begun } else { none }
+pub live is_idle = @in_hand.job is :idle
 pub live sheet = @attempt?.sheet else @trial?.sheet else scrap
 pub live moves = @attempt?.moves.size else @trial?.moves.size else 0
 pub live is_out_of_moves = @trial?.is_out_of_moves() else false
-pub live can_undo = @work.history.can_undo()
-pub live can_redo = @work.history.can_redo()
+pub live can_undo = @in_hand.history.can_undo()
+pub live can_redo = @in_hand.history.can_redo()
 
 fn Job.after(self, move: Move) -> Job {
   match self {
@@ -45,14 +46,14 @@ fn Job.afresh(self) -> Job {
   }
 }
 
-fn Work.new(job: Job) -> Work { Work { job, history: undo.History.new() } }
+fn InHand.new(job: Job) -> InHand { InHand { job, history: undo.History.new() } }
 
-fn Work.step_to(edit self, take next: Job) { @history.record(replace(edit @job, next)) }
+fn InHand.step_to(edit self, take next: Job) { @history.record(replace(edit @job, next)) }
 
 // This stops at any move that's refused. Saved moves may have been written by hand, and a new
 // filling may be in the way of a roll.
-fn replay(start: Job, earlier_moves: [Move]) -> Work {
-  var resumed = Work(start)
+fn replay(start: Job, earlier_moves: [Move]) -> InHand {
+  var resumed = InHand(start)
   for done, move in earlier_moves {
     invariant if start is :trial(first) {
       resumed.job is :trial(now)
@@ -67,13 +68,15 @@ fn replay(start: Job, earlier_moves: [Move]) -> Work {
   resumed
 }
 
-fn resume(wanted: Order) -> Work {
+fn resume(wanted: Order) -> InHand {
   replay(:order(Attempt(wanted)), shop.drafts.moves_for(wanted.id))
 }
 
-fn resume_trial() -> Work { replay(:trial(Trial(shop.notes.layout())), shop.notes.moves) }
+fn resume_trial() -> InHand {
+  replay(:trial(Trial(kitchen.work.layout())), kitchen.work.moves)
+}
 
-fn refilled(begun: Trial, x: Int, y: Int) -> Work {
+fn refilled(begun: Trial, x: Int, y: Int) -> InHand {
   claim result.job is :trial(remade)
     and remade.layout == begun.layout.with_next_filling(x, y)
     and begun.moves.starts_with(remade.moves)
@@ -94,26 +97,26 @@ fn refilled(begun: Trial, x: Int, y: Int) -> Work {
   redone
 }
 
-pub fn take_up(next: Order) { @work = resume(next) }
-pub fn put_away() { @work = Work(:idle) }
+pub fn take_up(next: Order) { @in_hand = resume(next) }
+pub fn put_away() { @in_hand = InHand(:idle) }
 
 pub fn take_up_trial() {
-  shop.adopt_notes()
-  @work = resume_trial()
+  kitchen.adopt_work()
+  @in_hand = resume_trial()
 }
 
 // Every change to the pastry goes through here, so that it's saved.
-fn change(make_change: fn(edit Work)) {
-  make_change(edit @work)
+fn change(make_change: fn(edit InHand)) {
+  make_change(edit @in_hand)
   if @attempt is some(begun) { shop.keep_draft(begun) }
-  if @trial is some(begun) { shop.keep_trial(begun) }
+  if @trial is some(begun) { kitchen.keep_trial(begun) }
 }
 
 // The moves were made along another sheet's lines, so Undo and Redo forget them too.
 pub fn resize(length: Int, depth: Int) {
   begun = @trial else return
   layout = begun.layout.resized(length, depth)
-  if layout != begun.layout { change(it => it = Work(:trial(Trial(layout)))) }
+  if layout != begun.layout { change(it => it = InHand(:trial(Trial(layout)))) }
 }
 
 pub fn change_filling(x: Int, y: Int) {
@@ -124,7 +127,7 @@ pub fn change_filling(x: Int, y: Int) {
 
 // A move that's refused fails, and isn't counted.
 pub fn play(move: Move) {
-  next = @work.job.after(move)
+  next = @in_hand.job.after(move)
   change(it => it.step_to(next))
 }
 
@@ -138,6 +141,6 @@ pub fn redo_move() {
 
 // Starting over is a step like any other, so that a slip of the finger can be undone.
 pub fn start_over() {
-  fresh = @work.job.afresh()
+  fresh = @in_hand.job.afresh()
   if @moves > 0 { change(it => it.step_to(fresh)) }
 }

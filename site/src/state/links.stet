@@ -7,6 +7,7 @@ import ../rules/menu { Order }
 import ../rules/shelf { Entry }
 import ../rules/trial { Proposal }
 import ./game
+import ./kitchen
 import ./shop
 
 // This is false while a link is still being checked.
@@ -32,7 +33,7 @@ pub fn make(proposal: Proposal) -> Made {
   design = shop.list_made(proposal, solution.par())
 
   // The name is used up, so that the next order doesn't take it by accident.
-  shop.keep_name("")
+  kitchen.keep_name("")
   Made { order: solution.order(design.name), link: design.link() }
 }
 

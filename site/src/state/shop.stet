@@ -10,7 +10,7 @@ import ../rules/menu { Order }
 import ../rules/scores { Scores }
 import ../rules/shelf { Entry, Shelf }
 import ../rules/special
-import ../rules/trial { Notes, Proposal, Trial }
+import ../rules/trial { Proposal }
 
 live saved = storage.slot("scores", Scores())
 pub live record = @saved.value
@@ -33,30 +33,6 @@ pub fn name_if_blank(puzzle: Puzzle) -> Text { @saved_shelf.value.name_for(puzzl
 pub fn list_made(proposal: Proposal, par: Size) -> Design {
   @saved_shelf.change(it => it.put_made(proposal.puzzle, proposal.name, par))
 }
-
-// Each tab has its own work in the kitchen. The work that was last changed in any tab is kept too,
-// for a tab that has none yet. A tab saves its own as the kitchen opens, when there's no change to
-// lose, so telling the maker of a failed save is left to the other slot.
-live own_notes = storage.slot("kitchen-in-tab", Notes {}, area: :session, shows_notice: false)
-live latest_notes = storage.slot("kitchen", Notes {})
-pub live notes = @own_notes.found else @latest_notes.value
-
-// From here on, no other tab's work reaches this one.
-pub fn adopt_notes() {
-  if @own_notes.found is none { @own_notes.set(@notes) }
-}
-
-fn change_notes(make_change: fn(edit Notes)) {
-  var changed = copy @notes
-  make_change(edit changed)
-  if changed == @notes { return }
-  @own_notes.set(changed)
-  @latest_notes.set(changed)
-}
-
-pub fn keep_trial(trial: Trial) { change_notes(it => it.keep(trial)) }
-pub fn keep_row(row: Size) { change_notes(it => it.row = row) }
-pub fn keep_name(name: Text) { change_notes(it => it.name = copy name) }
 
 pub const kitchen_address: Href = "?kitchen"
 

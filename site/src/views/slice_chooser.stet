@@ -1,6 +1,7 @@
 // Where a maker chooses a row as their order's slice, and names it.
 import ../rules/home_made { default_name, max_name_length }
 import ../rules/trial { Objection, Proposal, Trial }
+import ../state/kitchen
 import ../state/shop
 import ./new_order { NewOrder }
 import ./slice { SliceDiagram }
@@ -11,16 +12,16 @@ pub view SliceChooser(trial: Trial) {
   var finished: Proposal? = none
 
   // A move may have taken away the row that was chosen.
-  live chosen = if shop.notes.row < trial.sheet.depth() { shop.notes.row } else { 0 }
+  live chosen = if kitchen.work.row < trial.sheet.depth() { kitchen.work.row } else { 0 }
 
   task forget_objection {
-    restart on shop.notes
+    restart on kitchen.work
 
     @objection = none
   }
 
   fn finish() {
-    @finished = trial.propose(@chosen, shop.notes.name) catch reason {
+    @finished = trial.propose(@chosen, kitchen.work.name) catch reason {
       @objection = reason
       Window.scroll_into_view("objection")
       return
@@ -32,7 +33,7 @@ pub view SliceChooser(trial: Trial) {
       <h2 id="chooser-title">"Choose the slice " <small>"each row, left to right"</small></h2>
       for y, row in trial.sheet.rows key y {
         <label class="choice">
-          <input type="radio" name="slice" checked={y == @chosen} on.change={shop.keep_row(y)}/>
+          <input type="radio" name="slice" checked={y == @chosen} on.change={kitchen.keep_row(y)}/>
           <b>"Slice {row_name(y)}"</b>
           <SliceDiagram stacks={row}/>
         </label>
@@ -46,8 +47,8 @@ pub view SliceChooser(trial: Trial) {
           autocomplete="off"
           placeholder={suggested_name(trial, @chosen)}
           aria-invalid={@objection == :name_too_long}
-          value={shop.notes.name}
-          on.input={shop.keep_name(value)}
+          value={kitchen.work.name}
+          on.input={kitchen.keep_name(value)}
         />
       </label>
       <button class="primary">"Finish the order"</button>
