@@ -6,6 +6,7 @@ import ./rules/scores { Scores }
 import ./rules/solver { has_order }
 import ./state/baker
 import ./state/game
+import ./state/home_orders
 import ./state/keys
 import ./state/kitchen
 import ./state/links
@@ -30,13 +31,13 @@ claim before Scores.record(_, id, moves) {
 claim never uses Scores.record except [shop.note_served]
 
 task follow_address {
-  restart on shop.request
+  restart on links.request
 
-  match shop.request {
+  match links.request {
     :order(id) => open_order(id)
     :home_made(link) => {
       clear_bench()
-      await links.open(link)
+      await home_orders.open(link)
     }
     :kitchen => open_kitchen()
   }
@@ -55,14 +56,14 @@ fn open_kitchen() {
 }
 
 fn open_order(id: Str) {
-  order = shop.order_for(id)
+  order = shop.scores.order_for(id)
   if order.id != game.order?.id {
     clear_bench()
     game.take_up(order)
   }
 
   // Once the address names the order, Back and Reload return to it.
-  if order.id != id { router.replace(shop.link_to(order.id)) }
+  if order.id != id { router.replace(links.to_order(order.id)) }
 }
 
 fn clear_bench() {

@@ -2,6 +2,7 @@
 import json { Json }
 import ./judging
 import ./menu { Order }
+import ./special
 
 // Other files can't write `best`, so they can't go around `record` and the claims about it.
 pub type Scores { pub readonly best: Map<Text, Size> = Map() }
@@ -36,4 +37,11 @@ pub fn Scores.total_stars(self) -> Int { menu.orders.sum(order => @stars(order))
 pub fn Scores.next_waiting(self, after: Str = "") -> Order? {
   start = menu.orders.find_where(order => order.id == after).map(index => index + 1) else 0
   (menu.orders[start..] + menu.orders[..start]).first_where(order => not @best.has(order.id))
+}
+
+// An id that names no order gets the first one that's waiting.
+pub fn Scores.order_for(self, id: Str) -> Order {
+  if special.with_id(id) is some(order) { return order }
+  if menu.orders.first_where(it => it.id == id) is some(order) { return order }
+  @next_waiting() else menu.orders[0]
 }

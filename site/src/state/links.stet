@@ -1,47 +1,47 @@
-// Making a home-made order, and opening one from its link.
+// Every address that the page reads or writes.
 import browser
+import locale
 import router
-import worker
-import ../rules/home_made { Link, Puzzle, Solution }
-import ../rules/menu { Order }
-import ../rules/shelf { Entry }
-import ../rules/trial { Proposal }
-import ./game
-import ./kitchen
-import ./shop
+import time
+import ../rules/home_made { Link }
+import ../rules/special
 
-// This is false while a link is still being checked.
-pub var is_no_good = false
+// A link is none if part of it is missing.
+pub type Request = order(id: Text) | home_made(Link?) | kitchen
 
-pub fn open(link: Link?) {
-  @is_no_good = false
-  game.put_away()
-  if link?.design() is some(design) and await solve(design.puzzle) is some(solution) {
-    shop.list(Entry.of(design, solution.par()))
-    game.take_up(solution.order(design.name))
-  } else {
-    @is_no_good = true
+pub live request = read_address()
+
+fn read_address() -> Request {
+  if router.query("order") is some(id) { return :order(id) }
+  if router.query("kitchen") is not none { return :kitchen }
+  if router.query("sheet") is none and router.query("slice") is none { return :order("") }
+  :home_made(read_link())
+}
+
+fn read_link() -> Link? {
+  if router.query("v") != "1" { return none }
+  Link {
+    sheet: try router.query("sheet"),
+    slice: try router.query("slice"),
+    name: try router.query("name"),
   }
 }
 
-pub data Made { order: Order, link: Link }
+pub const to_kitchen: Href = "?kitchen"
 
-pub fn make(proposal: Proposal) -> Made {
-  solution = await solve(proposal.puzzle) else panic("the maker's own moves fill it")
+pub fn to_order(id: Str) -> Href { "?order={id}" }
 
-  // The name is settled only now, since another tab may have listed the puzzle meanwhile.
-  design = shop.list_made(proposal, solution.par())
-
-  // The name is used up, so that the next order doesn't take it by accident.
-  kitchen.keep_name("")
-  Made { order: solution.order(design.name), link: design.link() }
+pub fn to_todays_special() -> Href {
+  today = locale.local_date(Clock.now()) else time.date(Clock.now())
+  to_order(special.id_for(today))
 }
 
+// The version comes last, so that a link that's cut short can't pass for another puzzle's.
+pub fn to_home_made(link: Link) -> Href {
+  "?sheet={link.sheet}&slice={link.slice}&name={link.name}&v=1"
+}
+
+// This is the whole address, for a friend.
 pub fn to_share(link: Link) -> Text {
-  "{window.origin}{router.url.cut('#').0.cut('?').0}{shop.address_of(link)}"
-}
-
-// The search runs off the page's thread, unless the worker's script can't be loaded.
-fn solve(puzzle: Puzzle) -> Solution? {
-  if await worker.run(() => puzzle.solve()) is some(answer) { answer } else { puzzle.solve() }
+  "{window.origin}{router.url.cut('#').0.cut('?').0}{to_home_made(link)}"
 }

@@ -1,5 +1,5 @@
 // What shows in place of an order while its link is checked, or if it's no good.
-import ../state/links
+import ../state/home_orders
 import ./order_book { OrderBook }
 
 pub view LinkNotice() {
@@ -7,14 +7,14 @@ pub view LinkNotice() {
 
   <section class="notice" aria-label="Home-made order">
     <div role="status">
-      if links.is_no_good {
+      if home_orders.is_no_good {
         <h2>"This link is no good"</h2>
         <p>"It's damaged, or holds an order that the test kitchen couldn't have made."</p>
       } else {
         <p><span class="spinner"></span>" The chef is trying this order out…"</p>
       }
     </div>
-    if links.is_no_good {
+    if home_orders.is_no_good {
       <button class="primary" autofocus on.click={@shows_book = true}>"Open the order book"</button>
     }
   </section>

@@ -3,6 +3,7 @@ import icons { Icon }
 import router
 import ../rules/menu
 import ../state/game
+import ../state/links
 import ../state/oven
 import ../state/shop
 import ../state/sound
@@ -18,13 +19,13 @@ pub view Masthead() {
     <button aria-label="Order book" on.click={@shows_book = true}>
       <Icon name={icons.book_open}/>
       <span class="wide-only">"Order book"</span>
-      <span class="total">"★ {shop.record.total_stars()}/{menu.orders.size * 3}"</span>
+      <span class="total">"★ {shop.scores.total_stars()}/{menu.orders.size * 3}"</span>
     </button>
     <button
       aria-label="Today's special"
       on.click={
         oven.leave()
-        shop.open_special()
+        router.push(links.to_todays_special())
       }
     >
       <Icon name={icons.croissant}/>
@@ -32,7 +33,7 @@ pub view Masthead() {
     </button>
     <button
       aria-label="Make an order"
-      on.click={if game.trial is none { router.push(shop.kitchen_address) }}
+      on.click={if game.trial is none { router.push(links.to_kitchen) }}
     >
       <Icon name={icons.chef_hat}/>
       <span class="wide-only">"Make an order"</span>

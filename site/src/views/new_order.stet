@@ -2,8 +2,8 @@
 import icons { Icon }
 import ../rules/home_made { Link }
 import ../rules/trial { Proposal }
-import ../state/links { Made }
-import ../state/shop
+import ../state/home_orders { Made }
+import ../state/links
 import ./order_card { OrderCard }
 import ./panel { Panel }
 
@@ -13,7 +13,7 @@ pub view NewOrder(proposal: Proposal, moves: Size, on.close) {
   var notice = ""
 
   // Closing the dialog stops this.
-  task find_par { @made = await links.make(proposal) }
+  task find_par { @made = await home_orders.make(proposal) }
 
   action copy_link(link: Link) {
     skip if running
@@ -44,7 +44,7 @@ pub view NewOrder(proposal: Proposal, moves: Size, on.close) {
         <button class="primary" autofocus on.click={copy_link(link)}>
           <Icon name={icons.link}/>"Copy link"
         </button>
-        <a class="button" href={shop.address_of(link)}>"Play it"</a>
+        <a class="button" href={links.to_home_made(link)}>"Play it"</a>
         <span class="copied" role="status">{@notice}</span>
       </div>
     }

@@ -3,6 +3,8 @@ import icons { Icon }
 import ../rules/menu { Order }
 import ../rules/shelf { Entry }
 import ../state/game
+import ../state/home_orders
+import ../state/links
 import ../state/oven
 import ../state/shop
 import ./panel { Panel }
@@ -17,7 +19,7 @@ pub view OrderBook(on.close) {
           <Ticket
             title="{index + 1}. {order.name}"
             order={order}
-            address={shop.link_to(order.id)}
+            address={links.to_order(order.id)}
             on.choose={on.close()}
           />
         </li>
@@ -26,11 +28,11 @@ pub view OrderBook(on.close) {
     // This takes the focus when a Remove button that had it goes.
     <section class="home-made" aria-labelledby="home-made-title" tabindex="-1">
       <h3 id="home-made-title">"Home-made orders"</h3>
-      if shop.listed.is_empty() {
+      if home_orders.listed.is_empty() {
         <p>"Orders that you make, or open from a friend's link, are listed here."</p>
       } else {
         <ol>
-          for entry in shop.listed { <HomeMade entry={entry} on.choose={on.close()}/> }
+          for entry in home_orders.listed { <HomeMade entry={entry} on.choose={on.close()}/> }
         </ol>
       }
     </section>
@@ -45,15 +47,19 @@ view HomeMade(entry: Entry, on.choose) {
       <Ticket
         title={order.name}
         order={order}
-        address={shop.address_of(entry.link)}
+        address={links.to_home_made(entry.link)}
         is_slice_named={true}
         on.choose={
           // The order in hand may be at this address already, and then it isn't opened again.
-          if order.id == game.order?.id { shop.list(entry) }
+          if order.id == game.order?.id { home_orders.list(entry) }
           on.choose()
         }
       />
-      <button class="ghost small" aria-label="Remove {order.name}" on.click={shop.unlist(entry.id)}>
+      <button
+        class="ghost small"
+        aria-label="Remove {order.name}"
+        on.click={home_orders.unlist(entry.id)}
+      >
         <Icon name={icons.trash_2}/>"Remove"
       </button>
     </li>
@@ -74,8 +80,8 @@ view Ticket(title: Str, order: Order, address: Href, is_slice_named: Bool = fals
     <b dir="auto">{title}</b>
     <div aria-hidden={not is_slice_named}><SliceDiagram stacks={order.slice}/></div>
     <span class="score">
-      <Stars count={shop.record.stars(order)}/>
-      if shop.record.best.get(order.id) is some(best) {
+      <Stars count={shop.scores.stars(order)}/>
+      if shop.scores.best.get(order.id) is some(best) {
         "Best {best}, par {order.par}"
       } else {
         "Par {order.par}"

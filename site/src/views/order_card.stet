@@ -11,9 +11,9 @@ pub view OrderCard(order: Order) {
     </p>
     <div class="title">
       <h2 dir="auto">{order.name}</h2>
-      if shop.record.best.get(order.id) is some(best) {
+      if shop.scores.best.get(order.id) is some(best) {
         <p class="best">
-          <Stars count={shop.record.stars(order)}/>
+          <Stars count={shop.scores.stars(order)}/>
           "Best {best}"
           <span class="sr-only">
             if best == 1 { " move" } else { " moves" }

@@ -4,6 +4,7 @@ import ../rules/attempt { Serving }
 import ../rules/judging { Verdict }
 import ../rules/menu { Order }
 import ../state/baker
+import ../state/links
 import ../state/oven
 import ../state/shop
 import ./baked_pastry { BakedPastry }
@@ -49,8 +50,8 @@ view Praise(moves: Size, order: Order) {
   >
     "Try again"
   </button>
-  if shop.record.next_waiting(after: order.id) is some(next) {
-    <button class="primary" autofocus on.click={router.push(shop.link_to(next.id))}>
+  if shop.scores.next_waiting(after: order.id) is some(next) {
+    <button class="primary" autofocus on.click={router.push(links.to_order(next.id))}>
       "Next order"
     </button>
   } else {

@@ -1,8 +1,8 @@
 // Where a maker chooses a row as their order's slice, and names it.
 import ../rules/home_made { default_name, max_name_length }
 import ../rules/trial { Objection, Proposal, Trial }
+import ../state/home_orders
 import ../state/kitchen
-import ../state/shop
 import ./new_order { NewOrder }
 import ./slice { SliceDiagram }
 import ./words { row_name }
@@ -64,7 +64,7 @@ pub view SliceChooser(trial: Trial) {
 
 fn suggested_name(trial: Trial, row: Int) -> Text {
   puzzle = trial.puzzle(row) catch _ { return default_name }
-  shop.name_if_blank(puzzle)
+  home_orders.name_if_blank(puzzle)
 }
 
 fn explain(objection: Objection) -> Text {
