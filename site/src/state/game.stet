@@ -5,7 +5,6 @@ import ../rules/menu { Order }
 import ../rules/sheet { Move, Refusal, Sheet, sheet_of }
 import ../rules/trial { Trial, only_a_roll_can_be_stopped }
 import ./kitchen
-import ./links
 import ./shop
 
 // The bench is idle, and out of sight, while a link is checked or if it's no good.
@@ -15,11 +14,7 @@ data InHand { job: Job, history: undo.History<Job> }
 
 const scrap = sheet_of("d")
 
-var in_hand = match links.request {
-  :order(id) => resume(shop.scores.order_for(id))
-  :home_made(_) => InHand(:idle)
-  :kitchen => resume_trial()
-}
+var in_hand = InHand(:idle)
 
 pub live attempt: Attempt? = if @in_hand.job is :order(begun) { begun } else { none }
 pub live order = @attempt?.order
