@@ -24,7 +24,9 @@ import ./views/slice_chooser { SliceChooser }
 // under that order's id, with the moves that made it.
 claim before Scores.record(_, id, moves) {
   any Attempt.cut(baked) returned _ {
-    has_order(baked.sheet, baked.order.slice) and id == baked.order.id and moves == baked.moves.size
+    has_order(baked.sheet, baked.order().slice)
+      and id == baked.order().id
+      and moves == baked.moves.size
   }
 }
 
@@ -75,13 +77,13 @@ view Page() {
   <div class="bakery light" on.keydown={keys.press(event)}>
     <Masthead/>
     <main>
-      if game.order is some(order) {
-        <OrderCard order={order}/>
-        <Bench/>
-        <Inside sheet={game.sheet} order={order.slice}/>
+      if game.attempt is some(attempt) {
+        <OrderCard order={attempt.order()}/>
+        <Bench job={attempt}/>
+        <Inside sheet={attempt.sheet} order={attempt.order().slice}/>
       } else if game.trial is some(trial) {
-        <LayoutCard layout={trial.layout}/>
-        <Bench/>
+        <LayoutCard layout={trial.layout()}/>
+        <Bench job={trial}/>
         <SliceChooser trial={trial}/>
       } else {
         <LinkNotice/>

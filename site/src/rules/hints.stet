@@ -13,30 +13,30 @@ const patience = 20_000
 
 // A home-made order can need more patience than that, so it brings its own way.
 pub fn next_hint(attempt: Attempt) -> Hint {
-  claim is_sound(result, attempt.sheet, attempt.order)
+  claim is_sound(result, attempt.sheet, attempt.order())
 
   // It never gives up on someone who has kept to the order's way, and it keeps them on it.
-  claim if attempt.order.way is some(way)
-      and way.start == attempt.order.sheet
-      and way.slice == attempt.order.slice {
+  claim if attempt.order().way is some(way)
+      and way.start == attempt.order().sheet
+      and way.slice == attempt.order().slice {
     every made in 0..way.moves.size {
       if attempt.moves == way.moves[..made] { result is :make(move, _) and move == way.moves[made] }
     }
   }
 
-  if attempt.order.way is some(way) and is_partway(attempt, way) {
+  if attempt.order().way is some(way) and is_partway(attempt, way) {
     proof the_rest_is_shortest(way, attempt.sheet, attempt.moves)
     rest = way.moves[attempt.moves.size..].list()
     return :make(rest[0], rest.size)
   }
 
-  hint_for(attempt.sheet, attempt.order)
+  hint_for(attempt.sheet, attempt.order())
 }
 
 fn is_partway(attempt: Attempt, way: Way) -> Bool {
   made = attempt.moves.size
-  way.start == attempt.order.sheet
-    and way.slice == attempt.order.slice
+  way.start == attempt.order().sheet
+    and way.slice == attempt.order().slice
     and made < way.moves.size
     and way.moves[..made] == attempt.moves
 }

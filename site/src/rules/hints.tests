@@ -1,5 +1,6 @@
 import time { Date }
 import ./home_made
+import ./job { Job }
 import ./plain { pastry_of }
 import ./spelling { spell_row, spell_rows }
 import ./special
@@ -49,7 +50,7 @@ test "hints lead through a home-made order that's too much for a hint's own sear
   set_time_limit(120s)
   order = home_made.order_of(home_made.hardest) else panic("there's no order")
   expect hint_for(order.sheet, order) == :go_back
-  var current = Attempt(order)
+  var current: Attempt = Job(:order(order))
   for left in reverse 1..=5 {
     :make(move, remaining) = next_hint(current) else panic("there was no move to make")
     expect remaining == left
@@ -62,7 +63,7 @@ test "hints lead through a home-made order that's too much for a hint's own sear
 test "after any first move in a home-made order, a hint is as good as the plain version" {
   order = home_made.order_of(home_made.rye) else panic("there's no order")
   for first in solver.legal_moves(order.sheet) {
-    begun = Attempt(order).after(first)
+    begun: Attempt = Job(:order(order)).after(first)
     expect moves_left(next_hint(begun))
       == pastry_of(spell_rows(begun.sheet.rows)).fewest_moves(spell_row(order.slice), 4)
   }

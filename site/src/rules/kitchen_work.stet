@@ -11,10 +11,10 @@ pub KitchenWork is Json
 pub fn KitchenWork.layout(self) -> Layout { letters.read_layout(@sheet) else Layout.plain() }
 
 pub fn KitchenWork.is_of(self, trial: Trial) -> Bool {
-  @layout() == trial.layout and @moves == trial.moves
+  @layout() == trial.layout() and @moves == trial.moves
 }
 
 pub fn KitchenWork.keep(edit self, trial: Trial) {
-  @sheet = letters.write_layout(trial.layout)
+  @sheet = letters.write_layout(trial.layout())
   @moves = trial.moves
 }

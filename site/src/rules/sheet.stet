@@ -26,8 +26,7 @@ pub Side is Json
 pub Part is Json
 pub Move is Json
 
-// Only the test kitchen limits the moves.
-pub type Refusal = no_such_line | filling_exposed | too_long | too_thin | out_of_moves
+pub type Refusal = no_such_line | filling_exposed | too_long | too_thin
 
 // The rows run from the back of the bench to the front.
 pub type Sheet { pub readonly rows: List<Row>, pub readonly rolls: Int }
@@ -242,13 +241,12 @@ pub spec fn is_covered(sheet: Sheet) -> Bool {
   }
 }
 
-spec fn is_reason(sheet: Sheet, move: Move, reason: Refusal) -> Bool {
+pub spec fn is_reason(sheet: Sheet, move: Move, reason: Refusal) -> Bool {
   match reason {
     :no_such_line => move != :roll
     :filling_exposed => move == :roll and not is_covered(sheet)
     :too_long => move == :roll and sheet.length() > 6
     :too_thin => move == :roll and sheet.rolls == 3
-    :out_of_moves => false
   }
 }
 

@@ -1,5 +1,5 @@
 // A shortest way from a sheet to a slice.
-import ./attempt { is_reached }
+import ./job { is_reached }
 import ./layers { Row }
 import ./sheet { Move, Sheet }
 import ./solver { can_fill, fills, has_order }

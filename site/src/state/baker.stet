@@ -1,6 +1,7 @@
 // What the player is doing at the bench.
 import ../rules/hints { Hint }
-import ../rules/sheet { Move, Refusal }
+import ../rules/job { Obstacle }
+import ../rules/sheet { Move }
 import ../scene/motion { Motion }
 import ../scene/tool { Tool }
 import ./game
@@ -9,7 +10,7 @@ import ./sound { Sound }
 import ./timeline { Timeline }
 
 pub var tool = Tool.fold
-pub var refusal: Refusal? = none
+pub var refusal: Obstacle? = none
 
 // How many of a maker's moves were dropped because a new filling stopped a roll.
 pub var dropped_moves = 0
@@ -25,14 +26,16 @@ pub live motion = if @is_busy { @playing } else { preview() }
 
 fn preview() -> Motion? {
   intent = try hand.intent(@tool)
-  after = game.sheet.after(intent.move) catch _ { return none }
-  Motion { before: game.sheet, move: intent.move, after, reach: intent.reach }
+  before = try game.sheet
+  after = before.after(intent.move) catch _ { return none }
+  Motion { before, move: intent.move, after, reach: intent.reach }
 }
 
 pub fn grab(event: PointerEvent) {
-  if not hand.can_take_hold(event) { return }
+  sheet = game.sheet else return
+  if not hand.can_take_hold(sheet, event) { return }
   tidy()
-  hand.take_hold(event)
+  hand.take_hold(sheet, event)
 }
 
 pub fn release(event: PointerEvent) {
@@ -48,16 +51,16 @@ pub fn choose(chosen: Tool) {
 
 pub fn play(move: Move) {
   reach = if @motion is some(begun) and begun.move == move { begun.reach } else { 0.0 }
-  before = game.sheet
+  before = game.sheet else return
   tidy()
-  game.play(move) catch reason {
+  after = game.play(move) catch reason {
     @refusal = reason
     sound.play(:refusal)
     return
   }
 
   sound.play(sound_of(move))
-  animate(Motion { before, move, after: game.sheet, reach })
+  animate(Motion { before, move, after, reach })
 }
 
 // The Roll button stays where it is, so it hears both halves of a double click or a double tap.
@@ -123,12 +126,11 @@ pub fn resize(length: Int, depth: Int) {
 }
 
 pub fn change_filling(x: Int, y: Int) {
-  (made, dropped_earlier) = (game.moves, @dropped_moves)
+  dropped_earlier = @dropped_moves
   tidy()
-  game.change_filling(x, y)
 
   // It can take several presses to reach a filling, and the later ones mustn't hide the loss.
-  @dropped_moves = dropped_earlier + made - game.moves
+  @dropped_moves = dropped_earlier + game.change_filling(x, y)
 }
 
 // Forgets whatever was about the sheet as it stood.

@@ -1,16 +1,14 @@
 // A move that the player has begun but not made, by resting on its handle or dragging the sheet.
-import ../rules/sheet { Move }
+import ../rules/sheet { Move, Sheet }
 import ../scene/camera { Point, picture_width }
 import ../scene/drag { Drag, Intent, can_grab, place_under }
 import ../scene/easing { ease }
-import ../scene/space { Vector }
 import ../scene/tool { Tool }
-import ./game
 import ./timeline { Timeline }
 
 const preview_reach = 0.12
 
-data Grip { pointer: Int, drag: Drag }
+data Grip { pointer: Int, sheet: Sheet, drag: Drag }
 
 var grip: Grip? = none
 
@@ -19,7 +17,7 @@ var considered: Move? = none
 var lift = 0.0
 
 pub fn intent(tool: Tool) -> Intent? {
-  if @grip is some(held) { return held.drag.intent(tool, game.sheet) }
+  if @grip is some(held) { return held.drag.intent(tool, held.sheet) }
   Intent { move: try @considered, reach: @lift }
 }
 
@@ -45,23 +43,23 @@ fn point_of(event: PointerEvent) -> Point {
   Point { x: event.x * scale, y: event.y * scale }
 }
 
-fn place_of(event: PointerEvent) -> Vector { place_under(game.sheet, point_of(event)) }
-
 pub fn is_holding(event: PointerEvent) -> Bool { @grip?.pointer == event.id }
 
-pub fn can_take_hold(event: PointerEvent) -> Bool {
+pub fn can_take_hold(sheet: Sheet, event: PointerEvent) -> Bool {
   is_second_finger = @grip is not none and not is_holding(event)
-  event.button == 0 and not is_second_finger and can_grab(game.sheet, place_of(event))
+  event.button == 0
+    and not is_second_finger
+    and can_grab(sheet, place_under(sheet, point_of(event)))
 }
 
-pub fn take_hold(event: PointerEvent) {
-  place = place_of(event)
-  @grip = Grip { pointer: event.id, drag: Drag { from: place, to: place } }
+pub fn take_hold(sheet: Sheet, event: PointerEvent) {
+  place = place_under(sheet, point_of(event))
+  @grip = Grip { pointer: event.id, sheet, drag: Drag { from: place, to: place } }
 }
 
 pub fn pull(event: PointerEvent) {
   if is_holding(event) and edit @grip is some(held) {
-    held.drag.pull_to(game.sheet, point_of(event))
+    held.drag.pull_to(held.sheet, point_of(event))
   }
 }
 

@@ -18,7 +18,7 @@ pub fn bake() {
   baker.tidy()
   served = attempt.cut()
   if served.verdict == :perfect {
-    shop.note_served(attempt.order.id, served.moves)
+    shop.note_served(attempt.order().id, served.moves)
     shop.forget_draft(attempt)
   }
 

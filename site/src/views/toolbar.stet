@@ -1,11 +1,12 @@
 import icons { Icon }
 import ../rules/home_made { max_moves }
+import ../rules/job { Job }
 import ../rules/sheet { max_rolls }
 import ../state/baker
 import ../state/game
 import ../state/oven
 
-pub view Toolbar() {
+pub view Toolbar(job: Job) {
   <div class="toolbar">
     <div class="pair" role="group" aria-label="Tool">
       <button aria-pressed={baker.tool == :fold} on.click={baker.choose(:fold)}>
@@ -18,7 +19,7 @@ pub view Toolbar() {
     // This stays enabled, so that a press can be told why it's refused.
     <button
       class.hinted={baker.hinted_move == :roll}
-      class.blocked={game.sheet.roll_refusal() is not none or game.is_out_of_moves}
+      class.blocked={job.sheet.roll_refusal() is not none or job.is_out_of_moves()}
       on.click={baker.press_roll()}
     >
       <Icon name={icons.move_horizontal}/>"Roll"
@@ -31,14 +32,14 @@ pub view Toolbar() {
   </div>
 }
 
-pub view Tally() {
+pub view Tally(job: Job) {
   <div class="tally">
     <div class="counts">
       <p>
-        <b class="moves">{game.moves.with_noun("move", "moves")}</b>
+        <b class="moves">{job.moves.size.with_noun("move", "moves")}</b>
         if game.order is some(order) { " · par {order.par}" } else { " · {max_moves} at most" }
       </p>
-      <p class="rolls">"{game.sheet.rolls_left()} of {max_rolls} rolls left"</p>
+      <p class="rolls">"{job.sheet.rolls_left()} of {max_rolls} rolls left"</p>
     </div>
     if game.order is not none {
       <button on.click={baker.ask_for_hint()}><Icon name={icons.lightbulb}/>"Hint"</button>
@@ -52,7 +53,7 @@ pub view Tally() {
     <button
       aria-label="Start over"
       data-tip="Start over"
-      disabled={game.moves == 0}
+      disabled={job.moves.is_empty()}
       on.click={baker.start_over()}
     >
       <Icon name={icons.rotate_ccw}/>

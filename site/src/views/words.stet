@@ -1,7 +1,8 @@
 // How the page speaks of moves and rows.
 import ../rules/hints { Hint }
 import ../rules/home_made { max_moves }
-import ../rules/sheet { Move, Part, Refusal, Sheet, bench_length, max_rolls }
+import ../rules/job { Obstacle }
+import ../rules/sheet { Move, Part, Sheet, bench_length, max_rolls }
 
 pub fn row_name(y: Int) -> Char { Char(u8(y) + 'A') }
 
@@ -19,15 +20,16 @@ fn part_name(sheet: Sheet, part: Part) -> Text {
   if count == 1 { "{part.side.name} {noun}" } else { "{part.side.name} {count} {noun}s" }
 }
 
-pub fn explain(sheet: Sheet, refusal: Refusal) -> Text {
-  match refusal {
-    :no_such_line => "There's no line there."
-    :filling_exposed if sheet.is_one_square() =>
+pub fn explain(sheet: Sheet, obstacle: Obstacle) -> Text {
+  match obstacle {
+    :in_sheet(:no_such_line) => "There's no line there."
+    :in_sheet(:filling_exposed) if sheet.is_one_square() =>
       "That filling would stick to the pin. Undo a move, or start over."
-    :filling_exposed =>
+    :in_sheet(:filling_exposed) =>
       "That filling would stick to the pin. Cover it or trim it off before you roll."
-    :too_long => "There's no room to roll. The bench is only {bench_length} squares long."
-    :too_thin => "The dough would tear. It can only be rolled {max_rolls} times."
+    :in_sheet(:too_long) =>
+      "There's no room to roll. The bench is only {bench_length} squares long."
+    :in_sheet(:too_thin) => "The dough would tear. It can only be rolled {max_rolls} times."
     :out_of_moves =>
       "A home-made order can't take more than {max_moves} moves. Undo one to try another."
   }
