@@ -10,13 +10,14 @@ import ./sound { Sound }
 import ./timeline { Timeline }
 
 pub var tool = Tool.fold
-pub var refusal: Obstacle? = none
 
-// How many of a maker's moves were dropped because a new filling stopped a roll.
-pub var dropped_moves = 0
+// What came of the last press, which the bench tells the player. A maker's moves are dropped when
+// a new filling stops a roll.
+pub type Remark = refused(Obstacle) | dropped(count: Int) | hinted(Hint)
 
-pub var hint: Hint? = none
-pub live hinted_move: Move? = if @hint is some(:make(move, _)) { move } else { none }
+pub var remark: Remark? = none
+pub live dropped_moves = if @remark is some(:dropped(count)) { count } else { 0 }
+pub live hinted_move: Move? = if @remark is some(:hinted(:make(move, _))) { move } else { none }
 
 // A move changes the game at once, and this only shows it, so it's safe to cut short.
 var playing: Motion? = none
@@ -34,7 +35,7 @@ fn preview() -> Motion? {
 pub fn grab(event: PointerEvent) {
   sheet = game.sheet else return
   if not hand.can_take_hold(sheet, event) { return }
-  tidy()
+  forget_motion_and_remark()
   hand.take_hold(sheet, event)
 }
 
@@ -45,16 +46,16 @@ pub fn release(event: PointerEvent) {
 }
 
 pub fn choose(chosen: Tool) {
-  tidy()
+  forget_motion_and_remark()
   @tool = chosen
 }
 
 pub fn play(move: Move) {
   reach = if @motion is some(begun) and begun.move == move { begun.reach } else { 0.0 }
   before = game.sheet else return
-  tidy()
+  forget_motion_and_remark()
   after = game.play(move) catch reason {
-    @refusal = reason
+    @remark = :refused(reason)
     sound.play(:refusal)
     return
   }
@@ -99,19 +100,19 @@ action animate(start: Motion) {
 
 pub fn ask_for_hint() {
   attempt = game.attempt else return
-  tidy()
-  @hint = hints.next_hint(attempt)
+  forget_motion_and_remark()
+  @remark = :hinted(hints.next_hint(attempt))
   if @hinted_move is some(:fold(_)) { @tool = :fold }
   if @hinted_move is some(:trim(_)) { @tool = :trim }
 }
 
 pub fn undo() {
-  tidy()
+  forget_motion_and_remark()
   game.undo_move()
 }
 
 pub fn redo() {
-  tidy()
+  forget_motion_and_remark()
   game.redo_move()
 }
 
@@ -121,25 +122,26 @@ pub fn start_over() {
 }
 
 pub fn resize(length: Int, depth: Int) {
-  tidy()
+  forget_motion_and_remark()
   game.resize(length, depth)
 }
 
+// It can take several presses to reach a filling, and the later ones mustn't hide a loss.
 pub fn change_filling(x: Int, y: Int) {
-  dropped_earlier = @dropped_moves
-  tidy()
-
-  // It can take several presses to reach a filling, and the later ones mustn't hide the loss.
-  @dropped_moves = dropped_earlier + game.change_filling(x, y)
+  forget_motion()
+  dropped = @dropped_moves + game.change_filling(x, y)
+  @remark = if dropped > 0 { :dropped(dropped) } else { none }
 }
 
-// Forgets whatever was about the sheet as it stood.
-pub fn tidy() {
+// Lets go of a move that has been begun, and cuts short one that's being shown.
+fn forget_motion() {
   allow_for_double_click.stop()
   animate.stop()
   @playing = none
   hand.let_go()
-  @hint = none
-  @refusal = none
-  @dropped_moves = 0
+}
+
+pub fn forget_motion_and_remark() {
+  forget_motion()
+  @remark = none
 }

@@ -15,7 +15,7 @@ pub live is_ready = game.attempt?.cut().verdict == :perfect
 pub fn bake() {
   if @serving is not none { return }
   attempt = game.attempt else return
-  baker.tidy()
+  baker.forget_motion_and_remark()
   served = attempt.cut()
   if served.verdict == :perfect {
     shop.note_served(attempt.order().id, served.moves)

@@ -2,8 +2,9 @@
 import page
 import ../rules/layout { Layout, max_depth, max_length, min_depth, min_length }
 import ../state/baker
+import ./advice { explain_dropped }
 import ./slice { Legend, Pat }
-import ./words { explain_dropped, row_name }
+import ./words { row_name }
 
 pub view LayoutCard(layout: Layout) {
   live length = layout.sheet.length()
