@@ -55,6 +55,14 @@ main {
   gap: 0.8rem 1.25rem;
 }
 
+/* An order's list of slices and the kitchen's take the same place. */
+.slices { --layer-height: 0.6rem; grid-area: inside; min-height: 0 }
+
+/* On a touch screen, or in a window too short for the list to scroll by itself, the page scrolls. */
+@media (pointer: coarse), (max-height: 40rem) {
+  .slices { align-self: start; padding-bottom: 1rem }
+}
+
 @keyframes appear { from { opacity: 0 } }
 
 @media (prefers-reduced-motion: reduce) {

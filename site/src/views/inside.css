@@ -1,15 +1,6 @@
-.inside { --layer-height: 0.6rem; grid-area: inside; min-height: 0; overflow-y: auto }
+.inside { overflow-y: auto }
 
-h2 {
-  display: flex;
-  justify-content: space-between;
-  align-items: baseline;
-  margin: 0 0 0.4rem;
-  font-size: 1.1rem;
-}
-
-small { font: 0.75rem var(--font-sans); color: var(--faded-ink) }
-ol { display: grid; gap: 0.4rem; margin: 0; padding: 0; list-style: none }
+ol { display: grid; gap: 0.4rem; margin: 0.4rem 0 0; padding: 0; list-style: none }
 
 li {
   margin: 0;
@@ -30,8 +21,3 @@ p {
 }
 
 .perfect p { font-weight: 700; color: var(--leaf) }
-
-/* On a touch screen, or in a window too short for the list to scroll by itself, the page scrolls. */
-@media (pointer: coarse), (max-height: 40rem) {
-  .inside { align-self: start; padding-bottom: 1rem }
-}

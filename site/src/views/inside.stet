@@ -3,6 +3,7 @@ import ../rules/judging { Verdict }
 import ../rules/layers { Stack }
 import ../rules/sheet { Sheet }
 import ./slice { SliceDiagram }
+import ./slices_heading { SlicesHeading }
 import ./words { row_name }
 
 fn summary(verdict: Verdict) -> Text {
@@ -15,8 +16,8 @@ fn summary(verdict: Verdict) -> Text {
 }
 
 pub view Inside(sheet: Sheet, order: [Stack]) {
-  <section class="inside" aria-labelledby="inside-title">
-    <h2 id="inside-title">"Inside your pastry " <small>"each row, left to right"</small></h2>
+  <section class="slices inside" aria-labelledby="inside-title">
+    <SlicesHeading id="inside-title" title="Inside your pastry"/>
     <ol>
       for y, row in sheet.rows key y {
         verdict = judging.judge(row, order)

@@ -1,6 +1,7 @@
 .layout {
   position: relative;
   display: grid;
+  grid-template-areas: "title" "words" "sizes" "squares" "key";
   gap: 0.5rem;
   grid-area: order;
   padding: 0.7rem 1rem;
@@ -10,14 +11,16 @@
   box-shadow: 0 2px 4px #5a341c38;
 }
 
-h2 { margin: 0; font-size: 1.55rem; line-height: 1 }
+h2 { grid-area: title; margin: 0; font-size: 1.55rem; line-height: 1 }
 p { margin: 0; font: italic 0.95rem / 1.2 var(--font-heading); color: var(--faded-ink) }
+#kitchen-words { grid-area: words }
+.layout :global(.legend) { grid-area: key }
 
-.sizes { display: flex; flex-wrap: wrap; justify-content: space-between; gap: 0.3rem }
+.sizes { grid-area: sizes; display: flex; flex-wrap: wrap; justify-content: space-between; gap: 0.3rem }
 .size { display: flex; align-items: center; gap: 0.4rem; font-size: 0.8rem }
 .size button[aria-pressed="true"] { background: #1e434b; color: var(--paper) }
 
-.squares { position: relative; display: grid; justify-content: center; gap: 3px }
+.squares { grid-area: squares; position: relative; display: grid; justify-content: center; gap: 3px }
 .line { display: flex; align-items: center; gap: 3px }
 .letter { width: 1.1rem; font: italic 1rem var(--font-heading); color: var(--faded-ink) }
 
@@ -41,7 +44,7 @@ p { margin: 0; font: italic 0.95rem / 1.2 var(--font-heading); color: var(--fade
   z-index: 1;
   display: none;
   place-items: center;
-  grid-row: 2 / 3;
+  grid-row: words;
   min-height: 100%;
   padding: 0.2rem 0.4rem;
   background: var(--berry);
@@ -50,7 +53,7 @@ p { margin: 0; font: italic 0.95rem / 1.2 var(--font-heading); color: var(--fade
   text-align: center;
 }
 
-.dropped.low { grid-row: 5 / 6 }
+.dropped.low { grid-row: key }
 
 /* In these windows, the bench's own notice may be out of sight. */
 @media (max-width: 52rem), (max-height: 40rem) {

@@ -1,16 +1,7 @@
-.chooser {
-  --layer-height: 0.6rem;
-  display: flex;
-  flex-direction: column;
-  gap: 0.5rem;
-  grid-area: inside;
-  min-height: 0;
-}
+.chooser { display: flex; flex-direction: column; gap: 0.5rem }
 
 /* The padding leaves room for a ring of focus. */
 .rows { display: grid; gap: 0.4rem; margin: -3px; padding: 3px; overflow-y: auto }
-h2 { display: flex; justify-content: space-between; align-items: baseline; margin: 0; font-size: 1.1rem }
-small { font: 0.75rem var(--font-sans); color: var(--faded-ink) }
 
 .choice {
   display: flex;
@@ -32,8 +23,3 @@ b { flex: none; font-size: 0.75rem; color: var(--faded-ink) }
 .finish { display: grid; grid-template-columns: minmax(0, 1fr) auto; align-items: end; gap: 0.5rem }
 .finish label { font-size: 0.8rem }
 .objection { margin: 0; padding: 0.4rem 0.7rem; border-radius: 6px; background: var(--berry); color: var(--paper) }
-
-/* On a touch screen, or in a window too short for the list to scroll by itself, the page scrolls. */
-@media (pointer: coarse), (max-height: 40rem) {
-  .chooser { align-self: start; padding-bottom: 1rem }
-}

@@ -5,6 +5,7 @@ import ../state/home_orders
 import ../state/kitchen
 import ./new_order { NewOrder }
 import ./slice { SliceDiagram }
+import ./slices_heading { SlicesHeading }
 import ./words { row_name }
 
 pub view SliceChooser(trial: Trial) {
@@ -28,9 +29,9 @@ pub view SliceChooser(trial: Trial) {
     }
   }
 
-  <form class="chooser" aria-label="Your order" on.submit={finish()}>
+  <form class="slices chooser" aria-label="Your order" on.submit={finish()}>
     <div class="rows" role="radiogroup" aria-labelledby="chooser-title">
-      <h2 id="chooser-title">"Choose the slice " <small>"each row, left to right"</small></h2>
+      <SlicesHeading id="chooser-title" title="Choose the slice"/>
       for y, row in trial.sheet.rows key y {
         <label class="choice">
           <input type="radio" name="slice" checked={y == @chosen} on.change={kitchen.keep_row(y)}/>
