@@ -11,7 +11,8 @@ pub type Hint = make(move: Move, remaining: Int) | bake | go_back
 // search short.
 const patience = 20_000
 
-// A home-made order can need more patience than that, so it brings its own way.
+// A home-made order can need more patience than that, so it brings its own way. The hint comes from
+// that while the player keeps to it, and otherwise from a search.
 pub fn next_hint(attempt: Attempt) -> Hint {
   claim is_sound(result, attempt.sheet, attempt.order())
 
@@ -30,7 +31,7 @@ pub fn next_hint(attempt: Attempt) -> Hint {
     return :make(rest[0], rest.size)
   }
 
-  hint_for(attempt.sheet, attempt.order())
+  search_for_hint(attempt.sheet, attempt.order())
 }
 
 fn is_partway(attempt: Attempt, way: Way) -> Bool {
@@ -52,15 +53,9 @@ spec fn is_sound(hint: Hint, sheet: Sheet, order: Order) -> Bool {
     }
 }
 
-pub fn hint_for(sheet: Sheet, order: Order) -> Hint {
-  claim (result == :bake) == has_order(sheet, order.slice)
-
-  // The move begins a way of just that many moves, and there's no shorter one.
-  claim if result is :make(move, remaining) {
-    not can_fill(sheet, order.slice, remaining - 1) and any way: List<Move> {
-      way.first() == move and way.size == remaining and fills(sheet, way, order.slice)
-    }
-  }
+// This looks only at the sheet, however it was made, and may give up.
+fn search_for_hint(sheet: Sheet, order: Order) -> Hint {
+  claim is_sound(result, sheet, order)
 
   moves = solver.solve(sheet, order.slice, order.par + 2, patience: patience) else return :go_back
   if moves.first() is some(move) { :make(move, moves.size) } else { :bake }

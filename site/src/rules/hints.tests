@@ -10,19 +10,19 @@ test "following the hints fills each order in par" {
   order = each(menu.orders)
   var current = order.sheet
   for left in reverse 1..=order.par {
-    :make(move, remaining) = hint_for(current, order) else panic("there was no move to make")
+    :make(move, remaining) = search_for_hint(current, order) else panic("there was no move to make")
     expect remaining == left
     current = current.after(move)
   }
 
-  expect hint_for(current, order) == :bake
+  expect search_for_hint(current, order) == :bake
 }
 
 // To give up here would be to suggest Undo with nothing to undo.
 test "any day's special has a hint from its start" (day: Date) {
   set_time_limit(120s)
   order = special.with_id(special.id_for(day)) else panic("there's no special")
-  expect moves_left(hint_for(order.sheet, order)) == order.par
+  expect moves_left(search_for_hint(order.sheet, order)) == order.par
 }
 
 // No claim says when a hint gives up. These orders are small enough not to try its patience.
@@ -34,7 +34,7 @@ test "after any two moves, a hint gives up only if the plain version finds no wa
     for second in solver.legal_moves(begun) {
       current = begun.after(second)
       pastry = plain.Pastry { ..pastry_of(spell_rows(current.rows)), rolls: current.rolls }
-      expect moves_left(hint_for(current, order))
+      expect moves_left(search_for_hint(current, order))
         == pastry.fewest_moves(spell_row(order.slice), order.par + 2)
     }
   }
@@ -42,14 +42,14 @@ test "after any two moves, a hint gives up only if the plain version finds no wa
 
 test "a hint looks two moves further ahead than par" {
   claw = menu.orders.first_where(it => it.id == "bear-claw") else panic("no such order")
-  expect moves_left(hint_for(claw.sheet, Order { ..claw, par: 2 })) == 4
-  expect hint_for(claw.sheet, Order { ..claw, par: 1 }) == :go_back
+  expect moves_left(search_for_hint(claw.sheet, Order { ..claw, par: 2 })) == 4
+  expect search_for_hint(claw.sheet, Order { ..claw, par: 1 }) == :go_back
 }
 
 test "hints lead through a home-made order that's too much for a hint's own search" {
   set_time_limit(120s)
   order = home_made.order_of(home_made.hardest) else panic("there's no order")
-  expect hint_for(order.sheet, order) == :go_back
+  expect search_for_hint(order.sheet, order) == :go_back
   var current: Attempt = Job(:order(order))
   for left in reverse 1..=5 {
     :make(move, remaining) = next_hint(current) else panic("there was no move to make")

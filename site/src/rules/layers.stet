@@ -91,10 +91,14 @@ proof fn merging_reverses(stack: [Layer]) {
 // Reads a row that's written in the source. In "d dbd", the second stack has butter inside.
 pub fn row_of(letters: Str) -> Row { letters.trim().split(' ').list().map(word => stack_of(word)) }
 
-pub fn stack_of(letters: Str) -> Stack {
+pub fn stack_of(letters: Str) -> Stack { read_stack(letters) else panic("not a stack") }
+
+// Returns none if there are no letters, or one of them isn't a layer's.
+pub fn read_stack(letters: Str) -> Stack? {
+  if letters.is_empty() { return none }
   var stack = List<Layer>()
   for letter in letters.chars {
-    stack.push(Layer.all.first_where(it => it.letter == letter) else panic("no such layer"))
+    stack.push(try Layer.all.first_where(it => it.letter == letter))
   }
 
   stack

@@ -1,6 +1,6 @@
 // How pastry is written in links and in storage, as in "db-d_d-dc" for a sheet of two rows. Links
 // and saved scores depend on this, so it mustn't change.
-import ./layers { Layer, Row, Stack }
+import ./layers { Layer, Row, Stack, read_stack }
 import ./layout { Layout }
 import ./sheet { Sheet }
 
@@ -24,16 +24,6 @@ pub fn write_layout(layout: Layout) -> Text {
   claim result.bytes == sheet_letters(layout.sheet.rows)
 
   layout.sheet.rows.map(row => write_row(row)).join("_")
-}
-
-fn read_stack(letters: Str) -> Stack? {
-  if letters.is_empty() { return none }
-  var stack = List<Layer>()
-  for letter in letters.chars {
-    stack.push(try Layer.all.first_where(it => it.letter == letter))
-  }
-
-  stack
 }
 
 pub fn read_row(letters: Str) -> Row? {

@@ -11,10 +11,8 @@ pub Scores is Json
 pub fn Scores.new() -> Scores { Scores {} }
 
 pub fn Scores.record(edit self, id: Str, moves: Size) {
-  claim @best.get(id) == min(moves, (old @best).get(id) else moves)
-
   // Playing again never costs anyone a score that they had.
-  claim every other, before in old @best { @best.get(other) is some(now) and now <= before }
+  claim @best.get(id) == min(moves, (old @best).get(id) else moves)
 
   // No other order gains, loses or changes a score.
   claim every other: Text { other == id or @best.get(other) == (old @best).get(other) }
