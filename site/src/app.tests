@@ -1,6 +1,7 @@
 import test_tabs { css, open_tab }
 import ./helpers {
-  advice_of, bake, diagram, inside, name_on_card, on_bench, open_muted, par_on_card, play,
+  advice_of, bake, bun_link, diagram, finding, finish, inside, name_field, name_on_card, on_bench,
+  open_muted, par_on_card, play, square, total,
 }
 
 with test_tabs
@@ -13,6 +14,21 @@ test "the first screen shows the first order, and what's inside its sheet" {
   expect inside(tab) == "db dc da d d d / db dc da d d d / db dc da d d d"
   expect on_bench(tab) == "db dc da d d d db dc da d d d db dc da d d d"
   expect tab.texts(css(".summary")) == ["3 too long", "3 too long", "3 too long"]
+}
+
+test "the two examples in README.md run as shown" {
+  tab = open_muted("/")
+  play(tab, ["Fold over the right 3 columns"])
+  expect tab.texts(css(".summary")) == ["Just right", "Just right", "Just right"]
+  bake(tab)
+  expect tab.is_visible("The perfect pastry!") and total(tab) == "★ 3/45"
+  tab.click("Next order")
+
+  play(tab, ["Make an order", "2 squares long", square(0, 0), "Fold over the left column"])
+  tab.type(name_field, "Bun")
+  finish(tab)
+  tab.click("Copy link")
+  expect finding(tab) == "Par is 1." and tab.copied()?.ends_with(bun_link) == true
 }
 
 test "the sound stays off once it's turned off" {
