@@ -32,6 +32,7 @@ claim before Scores.record(_, id, moves) {
 
 claim never uses Scores.record except [shop.note_served]
 
+// This first runs before anything is drawn, so the page never opens on an idle bench by mistake.
 task follow_address {
   restart on links.request
 

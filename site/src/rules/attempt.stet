@@ -9,6 +9,7 @@ pub type Attempt = Job where it.purpose is :order(_)
 
 pub fn Attempt.order(self) -> read Order {
   claim never panics
+  claim @purpose == :order(result)
 
   :order(order) = @purpose else panic("an Attempt is at an order")
   order

@@ -13,6 +13,7 @@ pub type Trial = Job where it.purpose is :trial(_)
 
 pub fn Trial.layout(self) -> read Layout {
   claim never panics
+  claim @purpose == :trial(result)
 
   :trial(layout) = @purpose else panic("a Trial is of a layout")
   layout
